@@ -1,0 +1,30 @@
+# Notes
+
+## Open questions about the spec
+
+- **Is the out point part of the program?** Taken as no. As in an edit list, it's the first frame
+  after the program, so the frame count is out minus in. If the desk logs the last frame shown,
+  every length here is one frame (33 ms) short.
+- **What does an out point before the in point mean?** Taken as a program that crosses midnight. So
+  swapped points aren't refused, but show as nearly 24 hours, and equal points are a length of zero.
+- **Is a slot's length clock time or a label?** Taken as clock time. The tolerance applies on both
+  sides, and a length that's exactly on its edge isn't flagged.
+- **Does a rejected label stop only its program, or the run?** Taken as the run. Nothing is mailed
+  until both files are right, so the operator can mend them and run again without mailing anyone
+  twice.
+- **May two programs name one slot?** Taken as yes. Each is checked against the whole slot, and
+  their lengths aren't added up. A slot that no program names is ignored.
+
+## Rules that must always hold
+
+1. A label that names a skipped frame, 00 or 01 at the start of a minute that isn't divisible by
+   ten, is rejected. Every other label of the day is accepted.
+2. Converting a frame count to a label and back gives the same count, and each label counts one
+   frame more than the label before it.
+3. A program's real length is its frame count times 1001/30000 seconds. It's rounded, to the nearest
+   millisecond, only to be shown.
+4. A program is flagged exactly when its real length falls outside its slot's tolerance.
+5. A producer's report has all of their programs, and nobody else's.
+6. Nobody is mailed from a log or a schedule that has a mistake in it.
+7. A run mails nobody twice, and never says that a report was sent unless the relay accepted it. A
+   producer whom the relay refuses doesn't keep the others from getting theirs.
