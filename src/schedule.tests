@@ -1,0 +1,41 @@
+fn mistakes_in(text: Str) -> List<Text> {
+  _ = Schedule.parse(text) catch e {
+    return e.all.map(each_one => "{each_one.line}: {each_one.message}")
+  }
+
+  []
+}
+
+test "columns are found by name, as a spreadsheet saves them" {
+  schedule = Schedule.parse(
+    "\u{feff}Tolerance,Note, Slot ,Length\r\n0.5,live,\"Six, late\", 0:29:30 \r\n,,,\r\n"
+  )
+  expect schedule.find("Six, late") == Slot { name: "Six, late", length: 1_770_000, tolerance: 500 }
+  expect schedule.find("Six") is none
+}
+
+test "every bad row is reported, with its line" {
+  text = """
+    slot,length,tolerance
+    A,0:30:00,2
+    A,0:15:00,2
+
+    B,00:30:00;00,2
+    C,0:30:00,-2
+    ,0:30:00,2
+    """
+  expect mistakes_in(text) == [
+    `3: slot "A" is already in the schedule`,
+    `5: length "00:30:00;00" isn't a clock time of up to a day, such as 0:29:30 or 0:29:30.500`,
+    `6: tolerance "-2" isn't a number of seconds of up to a day, such as 2 or 0.500`,
+    "7: slot is empty",
+  ]
+}
+
+expect mistakes_in("slot,length\nA,0:30:00") == ["1: there's no column named tolerance"]
+expect mistakes_in("").size == 3
+
+test "broken CSV is reported after the mistakes above it" {
+  expect mistakes_in("slot,length,tolerance\nA,0:30:00,\nB,0:30:00\n")
+    == ["2: tolerance is empty", "3: a row has a different number of cells than the header"]
+}
