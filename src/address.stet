@@ -1,13 +1,30 @@
-import smtp { Address }
+import smtp
 
-// Reads a mail address, with its domain in lower case so that one mailbox has one spelling. The
-// part before the @ keeps its case, since only its own mail server knows whether that matters.
-pub fn parse(text: Str) -> Address? {
-  (name, domain) = text.cut_last('@')
-  Address.parse("{name}@{(try domain).lower_ascii()}")
+// A mail address that can be compared, which smtp's can't. Its domain is in lower case. The part
+// before the @ keeps its case, since only its own mail server knows whether that matters.
+pub type Address { spelling: Text }
+
+pub Address is Equal
+
+pub Address is Shown {
+  fn text(self) -> Text { @spelling }
 }
 
-expect parse("Ann.Lee@TV.Example")?.as_str() == "Ann.Lee@tv.example"
+pub Address is FromText {
+  misfit = "must be a mail address"
+
+  fn read(text: Str) -> Address? {
+    (name, domain) = text.cut_last('@')
+    checked = try smtp.Address.parse("{name}@{(try domain).lower_ascii()}")
+    Address { spelling: checked.as_str() }
+  }
+}
+
+pub fn Address.to_smtp(self) -> smtp.Address {
+  smtp.Address.parse(@spelling) else panic("`read` checked the address")
+}
+
+expect Address.read("Ann.Lee@TV.Example")?.text() == "Ann.Lee@tv.example"
 
 test "only one plain address is accepted" {
   text = each(
@@ -19,5 +36,5 @@ test "only one plain address is accepted" {
     "Ann <ann@tv.example>",
     "ann@tv.example\r\nBcc: eve",
   )
-  expect parse(text) is none
+  expect Address.read(text) is none
 }

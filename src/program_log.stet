@@ -1,18 +1,11 @@
 // The day's log: a CSV file with the columns program, producer, slot, in and out.
-import smtp
-import ./address
+import ./address { Address }
 import ./schedule { Schedule }
 import ./sheet { Row }
 import ./timecode { Frames, Label }
 import ./timing { Slot, Verdict }
 
-pub data Program {
-  title: Text,
-  producer: smtp.Address,
-  slot: Slot,
-  in_point: Label,
-  out_point: Label,
-}
+pub data Program { title: Text, producer: Address, slot: Slot, in_point: Label, out_point: Label }
 
 pub fn Program.frames(self) -> Frames { timecode.frames_between(@in_point, @out_point) }
 
@@ -38,7 +31,7 @@ pub fn parse(text: Str, slots: Schedule) -> List<Program> {
 fn parse_program(row: Row, slots: Schedule) -> Program {
   title = row.cell("program")
   producer =
-    address.parse(row.cell("producer")) else fail row.refuse("producer", "isn't a mail address")
+    Address.read(row.cell("producer")) else fail row.refuse("producer", "isn't a mail address")
   slot = slots.find(row.cell("slot")) else fail row.refuse("slot", "isn't in the schedule")
   Program {
     title,

@@ -1,0 +1,96 @@
+// One producer's report, and its wording.
+import unicode
+import ./address { Address }
+import ./program_log { Program }
+import ./timecode { Label }
+import ./timing { Verdict, format_clock_time, format_seconds }
+
+pub data Report { producer: Address, programs: List<Program> }
+
+// The reports are in the order in which the log first names their producers.
+pub fn by_producer(programs: [Program]) -> List<Report> {
+  claim every report in result {
+    report.programs == programs.filter(program => program.producer == report.producer)
+  }
+
+  claim every program in programs {
+    any report in result { report.producer == program.producer }
+  }
+
+  claim every i in 0..result.size {
+    every j in 0..i { result[i].producer != result[j].producer }
+  }
+
+  programs
+    .group_by(program => program.producer)
+    .map((producer, own) => Report { producer, programs: own })
+}
+
+pub fn Report.summary(self) -> Text {
+  flagged = @programs.count(program => program.is_flagged())
+  "{flagged} of {@programs.size.with_noun("program", "programs")} flagged"
+}
+
+pub fn Report.subject(self) -> Text { "Run-time report: {@summary()}" }
+
+table Column | group: Str     | heading: Str | align: unicode.Align {
+  title      | ""             | "Program"    | :left
+  result     | ""             | "Result"     | :left
+  slot       | ""             | "Slot"       | :left
+  in_point   | "Label"        | "in"         | :left
+  out_point  | "Label"        | "out"        | :left
+  duration   | "Label"        | "duration"   | :left
+  frames     | ""             | "Frames"     | :right
+  real       | "True elapsed" | "time"       | :right
+  allotted   | "Slot"         | "length"     | :right
+  difference | "Difference"   | "(seconds)"  | :right
+  tolerance  | "Tolerance"    | "(seconds)"  | :right
+}
+
+fn Column.cell(self, program: Program) -> Text {
+  real = timing.rounded_length(program.frames())
+  match self {
+    :title => program.title
+    :result => result_word(program.verdict())
+    :slot => program.slot.name
+    :in_point => "{program.in_point}"
+    :out_point => "{program.out_point}"
+    :duration => "{Label.from_frames(program.frames())}"
+    :frames => "{program.frames()}"
+    :real => format_clock_time(real)
+    :allotted => format_clock_time(program.slot.length)
+    :difference => format_difference(real, program.slot.length)
+    :tolerance => format_seconds(program.slot.tolerance)
+  }
+}
+
+table result_word(verdict: Verdict) -> Str {
+  :under => "UNDER"
+  :fits  => "ok"
+  :over  => "OVER"
+}
+
+fn format_difference(real: timing.Millis, allotted: timing.Millis) -> Text {
+  if real < allotted {
+    "-{format_seconds(allotted - real)}"
+  } else {
+    "+{format_seconds(real - allotted)}"
+  }
+}
+
+const explanation = """
+  Labels are drop-frame timecode, which skips some frame numbers and isn't clock time.
+  True elapsed time is the frame count times 1001/30000 seconds.
+  Times are rounded to the millisecond here, but OVER and UNDER go by the exact time.
+  """
+
+pub fn Report.plain_text(self) -> Text {
+  var rows: List<List<Text>> = [
+    Column.all.map(column => copy column.group),
+    Column.all.map(column => copy column.heading),
+  ]
+  for program in @programs { rows.push(Column.all.map(column => column.cell(program))) }
+
+  grid = unicode.format_table(rows, Column.all.map(column => column.align))
+  "{@summary()}.\n\n{grid}\n{explanation}\n"
+}

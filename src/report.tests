@@ -1,0 +1,41 @@
+import ./samples
+
+test "each producer has one report, with their own programs in the log's order" {
+  expect samples.reports()
+      .map(own => "{own.producer}: {own.programs.map(program => program.title).join(", ")}")
+    == [
+      "ann@tv.example: Evening News, Late Review",
+      "bob@tv.example: Garden Hour",
+      "cy@tv.example: The Long Read",
+    ]
+}
+
+test "the subject counts the flagged programs" {
+  expect samples.reports().map(own => own.subject()) == [
+    "Run-time report: 1 of 2 programs flagged",
+    "Run-time report: 1 of 1 program flagged",
+    "Run-time report: 0 of 1 program flagged",
+  ]
+}
+
+test "labels and true elapsed time are in separate columns" {
+  expect samples.reports()[0].plain_text() == """
+    1 of 2 programs flagged.
+
+                                 Label        Label        Label                True elapsed         Slot  Difference  Tolerance
+    Program       Result  Slot   in           out          duration     Frames          time       length   (seconds)  (seconds)
+    Evening News  ok      18:00  18:00:00;00  18:29:30;00  00:29:30;00   53046   0:29:29.968  0:29:30.000      -0.032      2.000
+    Late Review   UNDER   23:30  23:30:00;00  00:14:31;10  00:44:31;10   80060   0:44:31.335  0:45:00.000     -28.665     10.000
+
+    Labels are drop-frame timecode, which skips some frame numbers and isn't clock time.
+    True elapsed time is the frame count times 1001/30000 seconds.
+    Times are rounded to the millisecond here, but OVER and UNDER go by the exact time.
+
+    """
+}
+
+test "a title can't break the table or control a terminal" {
+  var own = copy samples.reports()[1]
+  own.programs[0].title = "Two\nlines\u{1b}[2J"
+  expect own.plain_text().lines()[4].starts_with("Two\u{fffd}lines\u{fffd}[2J  OVER ")
+}

@@ -1,0 +1,12 @@
+// The example day, which several modules' tests share.
+import ./program_log
+import ./report { Report }
+import ./schedule { Schedule }
+
+pub const log_csv: Str = embed "../example/log.csv"
+pub const schedule_csv: Str = embed "../example/schedule.csv"
+
+// Returns the reports for ann, bob and cy.
+pub fn reports() -> List<Report> {
+  report.by_producer(program_log.parse(log_csv, Schedule.parse(schedule_csv)))
+}
