@@ -1,0 +1,69 @@
+#!/usr/bin/env python3
+"""Runs the built program on a very large log, and compares each row with a slow, exact model."""
+import os
+import random
+import subprocess
+from fractions import Fraction
+
+PROGRAMS = 50_000
+PRODUCERS = 500
+
+# A label's frame count is its position in this list.
+LABELS = [
+    f"{hour:02}:{minute:02}:{second:02};{frame:02}"
+    for hour in range(24)
+    for minute in range(60)
+    for second in range(60)
+    for frame in range(30)
+    if not (second == 0 and frame < 2 and minute % 10 != 0)
+]
+
+
+def seconds(ms):
+    return f"{ms // 1000}.{ms % 1000:03}"
+
+
+def clock(ms):
+    return f"{ms // 3_600_000}:{ms // 60_000 % 60:02}:{ms // 1000 % 60:02}.{ms % 1000:03}"
+
+
+rng = random.Random(1)
+log = ["program,producer,slot,in,out"]
+schedule = ["slot,length,tolerance"]
+expected = {}
+for n in range(PROGRAMS):
+    start, frames = rng.randrange(len(LABELS)), rng.randrange(len(LABELS))
+    in_point, out_point = LABELS[start], LABELS[(start + frames) % len(LABELS)]
+    real = Fraction(frames * 1001, 30_000) * 1000
+    shown = int(real + Fraction(1, 2))
+
+    # Each slot puts its program within a millisecond or two of an edge of the tolerance.
+    tolerance = rng.randrange(100)
+    length = max(0, shown + rng.choice([-tolerance, tolerance]) + rng.randint(-1, 1))
+    result = "OVER" if real > length + tolerance else "UNDER" if real < length - tolerance else "ok"
+    difference = ("-" if shown < length else "+") + seconds(abs(shown - length))
+
+    producer = f"p{rng.randrange(PRODUCERS)}@tv.example"
+    log.append(f"show{n},{producer},slot{n},{in_point},{out_point}")
+    schedule.append(f"slot{n},{clock(length)},{seconds(tolerance)}")
+    expected.setdefault(producer, []).append(
+        [f"show{n}", result, f"slot{n}", in_point, out_point, LABELS[frames], str(frames)]
+        + [clock(shown), clock(length), difference, seconds(tolerance)]
+    )
+
+for name, lines in [("log.csv", log), ("schedule.csv", schedule)]:
+    with open(name, "w") as file:
+        file.write("\n".join(lines))
+
+output = subprocess.check_output([os.environ["PROGRAM"], "check", "log.csv", "schedule.csv"], text=True)
+found = {}
+for line in output.splitlines():
+    if line.startswith("To "):
+        rows = found[line[3:].split(":")[0]] = []
+    elif line.startswith("show"):
+        rows.append(line.split())
+
+assert list(found) == list(expected), "the producers differ"
+for producer, rows in expected.items():
+    for got, want in zip(found[producer], rows, strict=True):
+        assert got == want, f"expected {want}, but got {got}"
