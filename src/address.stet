@@ -20,6 +20,10 @@ pub Address is FromText {
   }
 }
 
+pub fn Address.domain(self) -> Str {
+  @spelling.cut_last('@').1 else panic("`read` checked the address")
+}
+
 pub fn Address.to_smtp(self) -> smtp.Address {
   smtp.Address.parse(@spelling) else panic("`read` checked the address")
 }

@@ -1,0 +1,103 @@
+// Hands one message to the mail relay, over a connection of its own, and says what became of it.
+import net
+import settings
+import smtp
+import tasks
+import ./address { Address }
+
+const reply_timeout = 1m
+const quit_timeout = 5s
+
+// By now the relay has the message, so giving up early risks a second copy (RFC 5321, 4.5.3.2.6).
+const confirmation_timeout = 10m
+
+pub data Relay { peer: settings.Peer }
+
+pub type Outcome =
+  | sent
+  | not_sent(reason: Text)  // Another producer's report may still get through.
+  | unusable(reason: Text)  // The relay failed before it was told whom the message is for.
+  // The relay may have the whole message, but didn't accept or refuse it.
+  | unconfirmed(reason: Text)
+
+pub fn Relay.deliver(self, sender: Address, recipient: Address, message: Str) -> Outcome {
+  var client = new_client(sender, recipient)
+  @converse(edit client, message) catch e { broken_off(client, "{e}") }
+}
+
+fn new_client(sender: Address, recipient: Address) -> smtp.Client {
+  options = smtp.Options { start_tls: :never }
+  from = sender.to_smtp()
+  to = [recipient.to_smtp()]
+
+  // The greeting needs a name for this machine, and not every mail domain is a valid host name.
+  smtp.Client.new(sender.domain(), from, to, options)
+    else smtp.Client.new("[127.0.0.1]", from, to, options)
+    else panic("there's a recipient, and that's a valid name")
+}
+
+fn Relay.converse(self, edit client: smtp.Client, message: Str) -> Outcome {
+  connection = net.connect(@peer.host, @peer.port)
+  var step = smtp.Step.need_input, out = List<u8>()
+  loop {
+    match step {
+      :need_input => {
+        timeout = if client.stage() is :end_of_data { confirmation_timeout } else { reply_timeout }
+        reply = exchange(connection, edit out, timeout)
+          else return broken_off(client, "the relay closed the connection")
+        step = client.read(reply, edit out)
+      }
+      :send_body => {
+        if not client.write_data(message, edit out) { panic("the client asked for the body") }
+        step = client.end_data(edit out)
+      }
+      :start_tls | :sign_in => panic("the options ask for neither")
+      :partly_sent => panic("there's only one recipient")
+      :sent => {
+        quit(connection, edit out)
+        return :sent
+      }
+      :failed(failure) => {
+        quit(connection, edit out)
+        return failed(client, failure)
+      }
+    }
+  }
+}
+
+// Sends what's in `out`, and waits for the relay's next bytes.
+fn exchange(connection: net.Conn, edit out: List<u8>, timeout: Duration) -> List<u8>? {
+  tasks.limit_waits(timeout, () => {
+    if not out.is_empty() { connection.add(out) }
+    out.clear()
+    connection.next()
+  })
+}
+
+// The client has put QUIT in `out` if the session allows it. The outcome is already settled, so a
+// failure here doesn't matter.
+fn quit(connection: net.Conn, edit out: List<u8>) {
+  if not out.is_empty() {
+    _ = exchange(connection, edit out, quit_timeout) catch _ { none }
+  }
+}
+
+fn failed(client: smtp.Client, failure: smtp.Failure) -> Outcome {
+  answer = "the relay answered {client.code} {client.last_reply_text}"
+  match failure {
+    :refused if client.code >= 400 => undelivered(client, answer)
+    :refused => broken_off(client, answer)
+    :malformed => broken_off(client, "the relay's answer isn't SMTP")
+    :no_tls | :no_auth_method | :no_eight_bit | :no_utf8 | :wrong_state =>
+      panic("the options ask for none of these, and each step is followed")
+  }
+}
+
+// The outcome of a session that ended without a clear yes or no.
+fn broken_off(client: smtp.Client, take reason: Text) -> Outcome {
+  if client.stage() is :end_of_data { :unconfirmed(reason) } else { undelivered(client, reason) }
+}
+
+fn undelivered(client: smtp.Client, take reason: Text) -> Outcome {
+  if client.has_sent_mail_command { :not_sent(reason) } else { :unusable(reason) }
+}

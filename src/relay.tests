@@ -1,0 +1,62 @@
+import fake_net
+import ./scripted_relay { Quirk, Reaction, ScriptedRelay, local_relay }
+
+with fake_net
+
+fn deliver_to_ann(relay: Relay) -> Outcome {
+  sender = Address.read("desk@tv.example") else panic("that's an address")
+  ann = Address.read("ann@tv.example") else panic("that's an address")
+  relay.deliver(sender, ann, "Subject: hi\r\n\r\n.\r\nbye\r\n")
+}
+
+fn outcome_with(at: Str, reaction: Reaction) -> Outcome {
+  var server = ScriptedRelay { quirks: [Quirk { at, reaction }] }
+  server.serve(() => deliver_to_ann(local_relay()))
+}
+
+test "a message is delivered whole, even with a line that's only a dot" {
+  var server = ScriptedRelay {}
+  expect server.serve(() => deliver_to_ann(local_relay())) == :sent
+  expect server.commands == [
+    "EHLO tv.example",
+    "MAIL FROM:<desk@tv.example>",
+    "RCPT TO:<ann@tv.example>",
+    "DATA",
+    "QUIT",
+  ]
+  expect server.received.map(message => message.text) == ["Subject: hi\r\n\r\n..\r\nbye"]
+}
+
+test "a refusal is passed on in the relay's words" {
+  answer = each("550 no such user", "451 try later", "421 closing")
+  expect outcome_with(each("MAIL", "RCPT", "DATA", "."), :answer(answer))
+    == :not_sent("the relay answered {answer}")
+}
+
+fn each_breakdown() -> Reaction { each(:hang_up, :reset, :stall, :answer("what?")) }
+
+test "a relay that breaks down before the envelope is unusable" {
+  expect outcome_with(each("greeting", "EHLO"), each_breakdown()) is :unusable(_)
+}
+
+test "a relay that breaks down before the message hasn't sent it" {
+  expect outcome_with(each("MAIL", "RCPT", "DATA"), each_breakdown()) is :not_sent(_)
+}
+
+test "a relay that breaks down after the message may have sent it" {
+  expect outcome_with(".", each_breakdown()) is :unconfirmed(_)
+}
+
+test "an odd answer to the message is neither a yes nor a no" {
+  expect outcome_with(".", :answer("299 perhaps")) == :unconfirmed("the relay answered 299 perhaps")
+}
+
+test "a message that was accepted is sent, whatever happens next" {
+  expect outcome_with("QUIT", each_breakdown()) == :sent
+}
+
+test "a relay that turns us away, or isn't there, is unusable" {
+  expect outcome_with("greeting", :answer("554 go away"))
+    == :unusable("the relay answered 554 go away")
+  expect deliver_to_ann(local_relay()) == :unusable("connection refused")
+}

@@ -1,0 +1,75 @@
+// A mail server for tests, which accepts mail except where its script says otherwise.
+import settings
+import test_peers { PeerEvent, Step, with_peers }
+import ./relay { Relay }
+
+pub type Reaction = answer(Text) | hang_up | reset | stall
+
+// `at` is the start of a command, "greeting", or ". ADDRESS" for the end of a message to ADDRESS.
+pub data Quirk { at: Text, reaction: Reaction }
+
+pub data Message { to: Text, text: Text }
+
+pub data ScriptedRelay {
+  quirks: List<Quirk> = [],
+  connections: Int = 0,
+  commands: List<Text> = [],
+  received: List<Message> = [],  // Every whole message, whatever the answer to it was.
+  recipient: Text = "",
+  is_in_message: Bool = false,
+}
+
+pub fn local_relay() -> Relay {
+  Relay { peer: settings.parse_peer("127.0.0.1:25") else panic("that's an address") }
+}
+
+// Runs `program` with this server listening at `local_relay`.
+pub fn ScriptedRelay.serve<R: Owned + Copy>(edit self, program: concurrent fn() -> R) -> R {
+  servers = [test_peers.Server { port: 25 }]
+  run = with_peers(2h, servers, [], (event, bytes) => @hear(event, edit bytes), program)
+  expect run.unfinished_steps.is_empty()
+  run.result else panic("the program didn't finish:\n{test_peers.format_traffic(run.traffic)}")
+}
+
+fn ScriptedRelay.hear(edit self, event: PeerEvent, edit bytes: List<u8>) -> List<Step> {
+  if event.kind is :opened {
+    @connections += 1
+    @is_in_message = false
+    return @react("greeting", "220 relay.example")
+  }
+
+  if @is_in_message {
+    text = test_peers.read_until(edit bytes, "\r\n.\r\n") else return []
+    @is_in_message = false
+    @received.push(Message { to: @recipient, text: text.utf8_lossy() })
+    return @react(". {@recipient}", "250 queued")
+  }
+
+  line = test_peers.read_until(edit bytes, "\r\n") else return []
+  command = line.utf8_lossy()
+  @commands.push(command)
+  if command.strip_prefix("RCPT TO:<") is some(rest) { @recipient = rest.trim_suffix(">") }
+  if command == "DATA" {
+    @is_in_message = not @quirks.any(quirk => quirk.at == "DATA")
+  }
+
+  @react(command, usual_answer(command.cut(' ').0))
+}
+
+table usual_answer(verb: Str) -> Str {
+  "EHLO" or "MAIL" or "RCPT" => "250 ok"
+  "DATA"                     => "354 go ahead"
+  "QUIT"                     => "221 bye"
+  else                       => "500 unknown command"
+}
+
+fn ScriptedRelay.react(self, at: Str, usual: Str) -> List<Step> {
+  quirk = @quirks.first_where(quirk => at.starts_with(quirk.at))
+    else return [test_peers.send(1, "{usual}\r\n")]
+  match quirk.reaction {
+    :answer(text) => [test_peers.send(1, "{text}\r\n")]
+    :hang_up => [Step { action: :close }]
+    :reset => [Step { action: :reset }]
+    :stall => []
+  }
+}
