@@ -1,25 +1,40 @@
 import cli
 import io
+import net
+import settings
 import system
+import ./address { Address }
+import ./mailing
 import ./program_log
+import ./relay { Relay }
 import ./report { Report }
 import ./schedule { Schedule }
 import ./sheet
 
 // Checks each program's real length against its slot, and mails each producer a report.
 type Command =
-  | check(log: cli.File, schedule: cli.File)  // print the reports, and mail nothing
+  | check(log: cli.File, schedule: cli.File)              // print the reports, and mail nothing
+  | send(log: cli.File, schedule: cli.File, SendOptions)  // mail each producer their report
+
+data SendOptions {
+  relay: settings.Peer,  // the mail relay
+  from: Address,         // the address that the reports come from
+}
 
 Command is cli.Cli
+SendOptions is cli.Cli { relay as "--relay HOST:PORT", from as "--from ADDRESS" }
 
 const exit_mistakes: u8 = 1
-const exit_unusable: u8 = 2
+const exit_cannot_start: u8 = 2
+const exit_not_all_sent: u8 = 3
 
 // Ends the run before anything is mailed.
 data Stop { exit_code: u8, messages: List<Text> }
 
 fn read_text(file: cli.File) -> Text {
-  io.read_text(file.path()) catch e { fail Stop { exit_code: exit_unusable, messages: ["{e}"] } }
+  io.read_text(file.path()) catch e {
+    fail Stop { exit_code: exit_cannot_start, messages: ["{e}"] }
+  }
 }
 
 fn stop_for(file: cli.File, mistakes: sheet.Mistakes) -> Stop {
@@ -43,12 +58,32 @@ fn print_reports(reports: [Report]) {
   for own in reports { Console.print("To {own.producer}: {own.plain_text()}") }
 }
 
+fn send_reports(reports: [Report], options: SendOptions) -> u8 {
+  var exit_code: u8 = 0
+  mailing.send_all(Relay { peer: options.relay }, options.from, reports, (own, outcome) => {
+    match outcome {
+      :sent => Console.print("{own.producer}: sent, {own.summary()}")
+      :not_sent(reason) | :unusable(reason) => complain("{own.producer}: not sent: {reason}")
+      :unconfirmed(reason) => complain("{own.producer}: may or may not have been sent: {reason}")
+    }
+
+    if outcome is not :sent { exit_code = exit_not_all_sent }
+  })
+
+  exit_code
+}
+
 fn run(command: Command) -> u8 {
+  claim before net.connect(_, _) { Schedule.parse returned _ and program_log.parse returned _ }
+  claim if command is :check(_, _) { net.connect never called }
+
   match command {
     :check(log_file, schedule_file) => {
       print_reports(read_reports(log_file, schedule_file))
       0
     }
+    :send(log_file, schedule_file, options) =>
+      send_reports(read_reports(log_file, schedule_file), options)
   }
 }
 

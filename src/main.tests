@@ -1,14 +1,21 @@
 // These tests run the real main on a simulated machine.
-import server/scenarios { CommandResult, run_command, write_file }
+import server/scenarios {
+  CommandResult, checkpoint, mail_relay_address, run_command, set_peer, write_file,
+}
 import ./samples
 
 fn with_example_day(scene: fn()) {
+  _ = mail_relay_address("smtp")
   scenarios.run(
     main,
     autostart: false,
     files: [("log", samples.log_csv.bytes), ("slots", samples.schedule_csv.bytes)],
     scene,
   )
+}
+
+fn send(more: Str = "") -> CommandResult {
+  run_command("send log slots --relay {mail_relay_address("smtp")} --from desk@tv.example {more}")
 }
 
 test "check prints each producer's report" with scenarios {
@@ -73,6 +80,56 @@ test "a damaged file gives reports or mistakes, and never both" (
     } else {
       expect outcome.exit_code == if bytes.utf8() is none { 2 } else { 1 }
       expect outcome.stdout == ""
+    }
+  })
+}
+
+test "send mails each producer their own report" with scenarios {
+  with_example_day(() => {
+    since = checkpoint()
+    expect send() == CommandResult {
+      stdout: """
+        ann@tv.example: sent, 1 of 2 programs flagged
+        bob@tv.example: sent, 1 of 1 program flagged
+        cy@tv.example: sent, 0 of 1 program flagged
+
+        """,
+    }
+
+    expect since.outgoing_calls("MAIL").size == 3
+    for own in samples.reports() {
+      [mail] = since.outgoing_calls("MAIL {own.producer}") else panic("there isn't just one")
+      expect mail.header("from") == "desk@tv.example" and mail.header("to") == "{own.producer}"
+      expect mail.header("subject") == own.subject()
+      expect mail.body.replace("\r\n", "\n").contains(own.plain_text().trim())
+    }
+  })
+}
+
+test "one skipped label stops all of the mail" with scenarios {
+  with_example_day(() => {
+    since = checkpoint()
+    write_file("log", samples.log_csv.replace("00:14:31;10", "00:14:00;00"))
+    expect send() == CommandResult {
+      exit_code: 1,
+      stderr: "runtimes: log:5: out \"00:14:00;00\" names a frame that drop-frame timecode skips\n",
+    }
+
+    expect since.outgoing_calls("MAIL").is_empty()
+  })
+}
+
+test "reports that weren't sent are named, and exit with 3" with scenarios {
+  with_example_day(() => {
+    set_peer("smtp", :down)
+    expect send() == CommandResult {
+      exit_code: 3,
+      stderr: """
+        runtimes: ann@tv.example: not sent: connection refused
+        runtimes: bob@tv.example: not sent: the relay wasn't tried again
+        runtimes: cy@tv.example: not sent: the relay wasn't tried again
+
+        """,
     }
   })
 }

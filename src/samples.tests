@@ -8,5 +8,9 @@ pub const schedule_csv: Str = embed "../example/schedule.csv"
 
 // Returns the reports for ann, bob and cy.
 pub fn reports() -> List<Report> {
-  report.by_producer(program_log.parse(log_csv, Schedule.parse(schedule_csv)))
+  programs = program_log.parse(log_csv, Schedule.parse(schedule_csv)) catch _ {
+    panic("the example has no mistakes")
+  }
+
+  report.by_producer(programs)
 }

@@ -1,0 +1,83 @@
+import fake_net
+import ./samples
+import ./scripted_relay { Quirk, Reaction, ScriptedRelay, local_relay }
+
+with fake_net
+
+fn send_example_day() -> List<Outcome> {
+  sender = Address.read("desk@tv.example") else panic("that's an address")
+  var outcomes = List<Outcome>()
+  send_all(local_relay(), sender, samples.reports(), (_, outcome) => outcomes.push(outcome))
+  outcomes
+}
+
+test "producers who are refused don't keep the others from their reports" {
+  var server = ScriptedRelay {
+    quirks: [
+      Quirk { at: "RCPT TO:<ann@", reaction: :answer("550 no such user") },
+      Quirk { at: "RCPT TO:<bob@", reaction: :answer("452 mailbox full") },
+    ],
+  }
+
+  expect server.serve(send_example_day) == [
+    :not_sent("the relay answered 550 no such user"),
+    :not_sent("the relay answered 452 mailbox full"),
+    :sent,
+  ]
+  expect server.received.map(message => message.to) == ["cy@tv.example"]
+}
+
+test "an unusable relay is tried only once" {
+  var server = ScriptedRelay {
+    quirks: [Quirk { at: "greeting", reaction: :answer("554 go away") }],
+  }
+
+  expect server.serve(send_example_day) == [
+    :unusable("the relay answered 554 go away"),
+    :not_sent("the relay wasn't tried again"),
+    :not_sent("the relay wasn't tried again"),
+  ]
+  expect server.connections == 1
+}
+
+// What the relay does about one producer.
+type Treatment =
+  | accept
+  | refuse_address
+  | drop_at_address
+  | refuse_message
+  | drop_message
+  | ignore_message
+
+fn Treatment.quirk(self, to: Str) -> Quirk? {
+  match self {
+    :accept => none
+    :refuse_address => Quirk { at: "RCPT TO:<{to}", reaction: :answer("550 no") }
+    :drop_at_address => Quirk { at: "RCPT TO:<{to}", reaction: :reset }
+    :refuse_message => Quirk { at: ". {to}", reaction: :answer("554 spam") }
+    :drop_message => Quirk { at: ". {to}", reaction: :hang_up }
+    :ignore_message => Quirk { at: ". {to}", reaction: :stall }
+  }
+}
+
+test "however the relay treats each producer, nobody is mailed twice and each outcome is true" {
+  treatments = [
+    ("ann@tv.example", each(Treatment.all)),
+    ("bob@tv.example", each(Treatment.all)),
+    ("cy@tv.example", each(Treatment.all)),
+  ]
+  var server = ScriptedRelay {
+    quirks: treatments.filter_map(((to, treatment)) => treatment.quirk(to)),
+  }
+
+  outcomes = server.serve(send_example_day)
+  for index, (to, treatment) in treatments {
+    copies = server.received.count(message => message.to == to)
+    match treatment {
+      :accept => expect outcomes[index] is :sent and copies == 1
+      :refuse_address | :drop_at_address => expect outcomes[index] is :not_sent(_) and copies == 0
+      :refuse_message => expect outcomes[index] is :not_sent(_) and copies == 1
+      :drop_message | :ignore_message => expect outcomes[index] is :unconfirmed(_) and copies == 1
+    }
+  }
+}
