@@ -19,10 +19,14 @@ type Command =
 data SendOptions {
   relay: settings.Peer,  // the mail relay
   from: Address,         // the address that the reports come from
+  only: List<Address>,   // mail just this producer, as when sending again; may be repeated
 }
 
 Command is cli.Cli
-SendOptions is cli.Cli { relay as "--relay HOST:PORT", from as "--from ADDRESS" }
+
+SendOptions is cli.Cli {
+  relay as "--relay HOST:PORT", from as "--from ADDRESS", only as "--only ADDRESS"
+}
 
 const exit_mistakes: u8 = 1
 const exit_cannot_start: u8 = 2
@@ -58,6 +62,19 @@ fn print_reports(reports: [Report]) {
   for own in reports { Console.print("To {own.producer}: {own.plain_text()}") }
 }
 
+fn choose_reports(reports: [Report], only: [Address]) -> List<Report> {
+  for producer in only {
+    if not reports.any(own => own.producer == producer) {
+      fail Stop {
+        exit_code: exit_cannot_start,
+        messages: ["--only {producer} isn't a producer in the log"],
+      }
+    }
+  }
+
+  reports.filter(own => only.is_empty() or only.has(own.producer))
+}
+
 fn send_reports(reports: [Report], options: SendOptions) -> u8 {
   var exit_code: u8 = 0
   mailing.send_all(Relay { peer: options.relay }, options.from, reports, (own, outcome) => {
@@ -82,8 +99,10 @@ fn run(command: Command) -> u8 {
       print_reports(read_reports(log_file, schedule_file))
       0
     }
-    :send(log_file, schedule_file, options) =>
-      send_reports(read_reports(log_file, schedule_file), options)
+    :send(log_file, schedule_file, options) => {
+      reports = choose_reports(read_reports(log_file, schedule_file), options.only)
+      send_reports(reports, options)
+    }
   }
 }
 

@@ -133,3 +133,32 @@ test "reports that weren't sent are named, and exit with 3" with scenarios {
     }
   })
 }
+
+test "--only mails just those producers, once each" with scenarios {
+  with_example_day(() => {
+    since = checkpoint()
+    expect send("--only cy@tv.example --only bob@TV.example --only cy@tv.example")
+      == CommandResult {
+        stdout: """
+          bob@tv.example: sent, 1 of 1 program flagged
+          cy@tv.example: sent, 0 of 1 program flagged
+
+          """,
+      }
+
+    expect since.outgoing_calls("MAIL").map(mail => mail.header("to"))
+      == ["bob@tv.example", "cy@tv.example"]
+  })
+}
+
+test "a mistyped --only stops all of the mail" with scenarios {
+  with_example_day(() => {
+    since = checkpoint()
+    expect send("--only ann@tv.example --only rob@tv.example") == CommandResult {
+      exit_code: 2,
+      stderr: "runtimes: --only rob@tv.example isn't a producer in the log\n",
+    }
+
+    expect since.outgoing_calls("MAIL").is_empty()
+  })
+}
