@@ -6,7 +6,7 @@ import system
 import ./address { Address }
 import ./mailing
 import ./program_log
-import ./relay { Relay }
+import ./relay { Relay, Security }
 import ./report { Report }
 import ./schedule { Schedule }
 import ./sheet
@@ -18,14 +18,18 @@ type Command =
 
 data SendOptions {
   relay: settings.Peer,  // the mail relay
-  from: Address,         // the address that the reports come from
-  only: List<Address>,   // mail just this producer, as when sending again; may be repeated
+  security: Security = :starttls,  // how to encrypt the connection to it
+  from: Address,  // the address that the reports come from
+  only: List<Address>,  // mail just this producer, as when sending again; may be repeated
 }
 
 Command is cli.Cli
 
 SendOptions is cli.Cli {
-  relay as "--relay HOST:PORT", from as "--from ADDRESS", only as "--only ADDRESS"
+  relay as "--relay HOST:PORT",
+  security as "--security",
+  from as "--from ADDRESS",
+  only as "--only ADDRESS"
 }
 
 const exit_mistakes: u8 = 1
@@ -77,7 +81,8 @@ fn choose_reports(reports: [Report], only: [Address]) -> List<Report> {
 
 fn send_reports(reports: [Report], options: SendOptions) -> u8 {
   var exit_code: u8 = 0
-  mailing.send_all(Relay { peer: options.relay }, options.from, reports, (own, outcome) => {
+  via = Relay { peer: options.relay, security: options.security }
+  mailing.send_all(via, options.from, reports, (own, outcome) => {
     match outcome {
       :sent => Console.print("{own.producer}: sent, {own.summary()}")
       :not_sent(reason) | :unusable(reason) => complain("{own.producer}: not sent: {reason}")

@@ -1,8 +1,10 @@
 // Hands one message to the mail relay, over a connection of its own, and says what became of it.
+import error
 import net
 import settings
 import smtp
 import tasks
+import tls { Tls }
 import ./address { Address }
 
 const reply_timeout = 1m
@@ -11,7 +13,10 @@ const quit_timeout = 5s
 // By now the relay has the message, so giving up early risks a second copy (RFC 5321, 4.5.3.2.6).
 const confirmation_timeout = 10m
 
-pub data Relay { peer: settings.Peer }
+// `starttls` upgrades a plain connection before anything is sent, and `tls` begins with TLS.
+pub type Security = starttls | tls | plain
+
+pub data Relay { peer: settings.Peer, security: Security }
 
 pub type Outcome =
   | sent
@@ -21,12 +26,16 @@ pub type Outcome =
   | unconfirmed(reason: Text)
 
 pub fn Relay.deliver(self, sender: Address, recipient: Address, message: Str) -> Outcome {
-  var client = new_client(sender, recipient)
+  var client = @new_client(sender, recipient)
   @converse(edit client, message) catch e { broken_off(client, "{e}") }
 }
 
-fn new_client(sender: Address, recipient: Address) -> smtp.Client {
-  options = smtp.Options { start_tls: :never }
+fn Relay.new_client(self, sender: Address, recipient: Address) -> smtp.Client {
+  options = smtp.Options {
+    start_tls: if @security is :starttls { :required } else { :never },
+    implicit_tls: @security is :tls,
+  }
+
   from = sender.to_smtp()
   to = [recipient.to_smtp()]
 
@@ -38,6 +47,7 @@ fn new_client(sender: Address, recipient: Address) -> smtp.Client {
 
 fn Relay.converse(self, edit client: smtp.Client, message: Str) -> Outcome {
   connection = net.connect(@peer.host, @peer.port)
+  if @security is :tls { @secure(connection) }
   var step = smtp.Step.need_input, out = List<u8>()
   loop {
     match step {
@@ -51,7 +61,11 @@ fn Relay.converse(self, edit client: smtp.Client, message: Str) -> Outcome {
         if not client.write_data(message, edit out) { panic("the client asked for the body") }
         step = client.end_data(edit out)
       }
-      :start_tls | :sign_in => panic("the options ask for neither")
+      :start_tls => {
+        @secure(connection)
+        step = client.confirm_tls(edit out)
+      }
+      :sign_in => panic("the options don't ask for it")
       :partly_sent => panic("there's only one recipient")
       :sent => {
         quit(connection, edit out)
@@ -63,6 +77,11 @@ fn Relay.converse(self, edit client: smtp.Client, message: Str) -> Outcome {
       }
     }
   }
+}
+
+fn Relay.secure(self, connection: net.Conn) {
+  handshake = Tls.connect(connection, @peer.host, [], none, none)
+  if handshake is not :secured { fail error.other("{tls.describe_connect(handshake)}") }
 }
 
 // Sends what's in `out`, and waits for the relay's next bytes.
@@ -88,7 +107,8 @@ fn failed(client: smtp.Client, failure: smtp.Failure) -> Outcome {
     :refused if client.code >= 400 => undelivered(client, answer)
     :refused => broken_off(client, answer)
     :malformed => broken_off(client, "the relay's answer isn't SMTP")
-    :no_tls | :no_auth_method | :no_eight_bit | :no_utf8 | :wrong_state =>
+    :no_tls => :unusable("the relay doesn't offer STARTTLS")
+    :no_auth_method | :no_eight_bit | :no_utf8 | :wrong_state =>
       panic("the options ask for none of these, and each step is followed")
   }
 }

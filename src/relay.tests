@@ -60,3 +60,29 @@ test "a relay that turns us away, or isn't there, is unusable" {
     == :unusable("the relay answered 554 go away")
   expect deliver_to_ann(local_relay()) == :unusable("connection refused")
 }
+
+fn relay_with_starttls() -> ScriptedRelay {
+  ScriptedRelay { quirks: [Quirk { at: "EHLO", reaction: :answer("250-hello\r\n250 STARTTLS") }] }
+}
+
+test "STARTTLS comes before the envelope" {
+  var server = relay_with_starttls()
+  expect server.serve(() => deliver_to_ann(local_relay(:starttls))) == :sent
+  expect server.commands[..3] == ["EHLO tv.example", "STARTTLS", "EHLO tv.example"]
+  expect Tls.connect.calls.size == 1
+}
+
+test "a relay without STARTTLS isn't used in the clear" {
+  var server = ScriptedRelay {}
+  expect server.serve(() => deliver_to_ann(local_relay(:starttls)))
+    == :unusable("the relay doesn't offer STARTTLS")
+  expect not server.commands.any(command => command.starts_with("MAIL"))
+}
+
+test "a relay whose certificate isn't trusted is told nothing" {
+  var server = relay_with_starttls()
+  security = each(Security.starttls, Security.tls)
+  Tls.connect.answer_next(:refused(:untrusted(:wrong_host)))
+  expect server.serve(() => deliver_to_ann(local_relay(security))) is :unusable(_)
+  expect not server.commands.any(command => command.starts_with("MAIL"))
+}

@@ -1,7 +1,7 @@
 // A mail server for tests, which accepts mail except where its script says otherwise.
 import settings
 import test_peers { PeerEvent, Step, with_peers }
-import ./relay { Relay }
+import ./relay { Relay, Security }
 
 pub type Reaction = answer(Text) | hang_up | reset | stall
 
@@ -19,8 +19,8 @@ pub data ScriptedRelay {
   is_in_message: Bool = false,
 }
 
-pub fn local_relay() -> Relay {
-  Relay { peer: settings.parse_peer("127.0.0.1:25") else panic("that's an address") }
+pub fn local_relay(security: Security = :plain) -> Relay {
+  Relay { peer: settings.parse_peer("127.0.0.1:25") else panic("that's an address"), security }
 }
 
 // Runs `program` with this server listening at `local_relay`.
@@ -58,6 +58,7 @@ fn ScriptedRelay.hear(edit self, event: PeerEvent, edit bytes: List<u8>) -> List
 
 table usual_answer(verb: Str) -> Str {
   "EHLO" or "MAIL" or "RCPT" => "250 ok"
+  "STARTTLS"                 => "220 ready"
   "DATA"                     => "354 go ahead"
   "QUIT"                     => "221 bye"
   else                       => "500 unknown command"
@@ -65,9 +66,9 @@ table usual_answer(verb: Str) -> Str {
 
 fn ScriptedRelay.react(self, at: Str, usual: Str) -> List<Step> {
   quirk = @quirks.first_where(quirk => at.starts_with(quirk.at))
-    else return [test_peers.send(1, "{usual}\r\n")]
+    else return [test_peers.send(0, "{usual}\r\n")]
   match quirk.reaction {
-    :answer(text) => [test_peers.send(1, "{text}\r\n")]
+    :answer(text) => [test_peers.send(0, "{text}\r\n")]
     :hang_up => [Step { action: :close }]
     :reset => [Step { action: :reset }]
     :stall => []
