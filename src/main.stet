@@ -6,7 +6,7 @@ import system
 import ./address { Address }
 import ./mailing
 import ./program_log
-import ./relay { Relay, Security }
+import ./relay { Login, Relay, Security }
 import ./report { Report }
 import ./schedule { Schedule }
 import ./sheet
@@ -19,15 +19,17 @@ type Command =
 data SendOptions {
   relay: settings.Peer,  // the mail relay
   security: Security = :starttls,  // how to encrypt the connection to it
+  user: Text?,  // sign in to it as this user, with the password in SMTP_PASSWORD
   from: Address,  // the address that the reports come from
   only: List<Address>,  // mail just this producer, as when sending again; may be repeated
-}
+} where user is none or security is not :plain, "--user would send the password unencrypted"
 
 Command is cli.Cli
 
 SendOptions is cli.Cli {
   relay as "--relay HOST:PORT",
   security as "--security",
+  user as "--user NAME",
   from as "--from ADDRESS",
   only as "--only ADDRESS"
 }
@@ -79,9 +81,19 @@ fn choose_reports(reports: [Report], only: [Address]) -> List<Report> {
   reports.filter(own => only.is_empty() or only.has(own.producer))
 }
 
+fn read_login(name: Text?) -> Login? {
+  user = try name
+  password = settings.secret("SMTP_PASSWORD") else fail Stop {
+    exit_code: exit_cannot_start,
+    messages: ["--user needs SMTP_PASSWORD to be set"],
+  }
+
+  Login { user, password }
+}
+
 fn send_reports(reports: [Report], options: SendOptions) -> u8 {
   var exit_code: u8 = 0
-  via = Relay { peer: options.relay, security: options.security }
+  via = Relay { peer: options.relay, security: options.security, login: read_login(options.user) }
   mailing.send_all(via, options.from, reports, (own, outcome) => {
     match outcome {
       :sent => Console.print("{own.producer}: sent, {own.summary()}")

@@ -162,3 +162,12 @@ test "a mistyped --only stops all of the mail" with scenarios {
     expect since.outgoing_calls("MAIL").is_empty()
   })
 }
+
+test "--user needs a password and encryption" with scenarios {
+  with_example_day(() => {
+    expect send("--user desk")
+      == CommandResult { exit_code: 2, stderr: "runtimes: --user needs SMTP_PASSWORD to be set\n" }
+    outcome = send("--user desk --security plain")
+    expect outcome.exit_code == 2 and outcome.stderr.contains("would send the password unencrypted")
+  })
+}

@@ -16,7 +16,9 @@ const confirmation_timeout = 10m
 // `starttls` upgrades a plain connection before anything is sent, and `tls` begins with TLS.
 pub type Security = starttls | tls | plain
 
-pub data Relay { peer: settings.Peer, security: Security }
+pub data Login { user: Text, password: settings.Secret }
+
+pub data Relay { peer: settings.Peer, security: Security, login: Login? = none }
 
 pub type Outcome =
   | sent
@@ -34,6 +36,7 @@ fn Relay.new_client(self, sender: Address, recipient: Address) -> smtp.Client {
   options = smtp.Options {
     start_tls: if @security is :starttls { :required } else { :never },
     implicit_tls: @security is :tls,
+    sign_in: if @login is none { :never } else { :password },
   }
 
   from = sender.to_smtp()
@@ -65,7 +68,10 @@ fn Relay.converse(self, edit client: smtp.Client, message: Str) -> Outcome {
         @secure(connection)
         step = client.confirm_tls(edit out)
       }
-      :sign_in => panic("the options don't ask for it")
+      :sign_in => {
+        login = @login else panic("the client only signs in if there's a login")
+        step = client.sign_in(login.user, login.password.expose(), edit out)
+      }
       :partly_sent => panic("there's only one recipient")
       :sent => {
         quit(connection, edit out)
@@ -104,12 +110,16 @@ fn quit(connection: net.Conn, edit out: List<u8>) {
 fn failed(client: smtp.Client, failure: smtp.Failure) -> Outcome {
   answer = "the relay answered {client.code} {client.last_reply_text}"
   match failure {
+    // The answer's text is left out here, because it may repeat the password.
+    :refused if client.stage() is :sign_in =>
+      :unusable("the relay answered {client.code} to the sign-in")
     :refused if client.code >= 400 => undelivered(client, answer)
     :refused => broken_off(client, answer)
     :malformed => broken_off(client, "the relay's answer isn't SMTP")
     :no_tls => :unusable("the relay doesn't offer STARTTLS")
-    :no_auth_method | :no_eight_bit | :no_utf8 | :wrong_state =>
-      panic("the options ask for none of these, and each step is followed")
+    :no_auth_method => :unusable("the relay doesn't offer to sign in by password")
+    :no_eight_bit | :no_utf8 | :wrong_state =>
+      panic("the options ask for no 8-bit text, and each step is followed")
   }
 }
 

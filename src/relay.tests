@@ -86,3 +86,23 @@ test "a relay whose certificate isn't trusted is told nothing" {
   expect server.serve(() => deliver_to_ann(local_relay(security))) is :unusable(_)
   expect not server.commands.any(command => command.starts_with("MAIL"))
 }
+
+fn outcome_of_sign_in(offer: Str, answer: Str) -> Outcome {
+  var server = ScriptedRelay {
+    quirks: [
+      Quirk { at: "EHLO", reaction: :answer("250-hello\r\n250 {offer}") },
+      Quirk { at: "AUTH PLAIN AGRlc2sAc2VzYW1l", reaction: :answer(answer) },
+    ],
+  }
+
+  login = Login { user: "desk", password: settings.Secret.of("sesame") }
+  server.serve(() => deliver_to_ann(Relay { ..local_relay(:tls), login }))
+}
+
+test "a message is sent only once the login is accepted, and a refusal doesn't show the password" {
+  expect outcome_of_sign_in("AUTH PLAIN", "235 welcome") == :sent
+  expect outcome_of_sign_in("AUTH PLAIN", "535 sesame is wrong")
+    == :unusable("the relay answered 535 to the sign-in")
+  expect outcome_of_sign_in("AUTH GSSAPI", "235 welcome")
+    == :unusable("the relay doesn't offer to sign in by password")
+}

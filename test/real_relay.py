@@ -1,5 +1,6 @@
 #!/usr/bin/env python3
 """Has the built program mail a real server on the loopback address, and reads what arrives."""
+import base64
 import email
 import email.policy
 import os
@@ -33,16 +34,22 @@ def converse(connection, security, inbox):
     if security == "tls":
         connection = context.wrap_socket(connection, server_side=True)
     lines = connection.makefile("rb")
+    may_send = security == "plain"
     connection.sendall(b"220 relay\r\n")
     while command := lines.readline().decode().strip():
         answer = "250 ok"
         if command.startswith("EHLO"):
-            answer = "250-relay\r\n250-PIPELINING\r\n250 STARTTLS"
+            answer = "250-relay\r\n250-PIPELINING\r\n250-AUTH PLAIN\r\n250 STARTTLS"
         elif command == "STARTTLS":
             connection.sendall(b"220 ready\r\n")
             connection = context.wrap_socket(connection, server_side=True)
             lines = connection.makefile("rb")
             continue
+        elif command.startswith("AUTH PLAIN"):
+            may_send = base64.b64decode(command.split()[2]) == b"\0desk\0sesame"
+            answer = "235 welcome" if may_send else "535 wrong"
+        elif command.startswith("MAIL") and not may_send:
+            answer = "530 sign in first"
         elif command.startswith("RCPT"):
             recipient = command[len("RCPT TO:<") : -1]
             if recipient == "gone@tv.example":
@@ -73,6 +80,9 @@ def send(security, environment):
     threading.Thread(target=serve, args=(listener, security, inbox), daemon=True).start()
     command = [os.environ["PROGRAM"], "send", "log.csv", "schedule.csv", "--from", "desk@tv.example"]
     command += ["--relay", f"127.0.0.1:{listener.getsockname()[1]}", "--security", security]
+    if security != "plain":
+        command += ["--user", "desk"]
+        environment = environment | {"SMTP_PASSWORD": "sesame"}
     run = subprocess.run(command, env=os.environ | environment, capture_output=True, text=True, timeout=60)
     return run, inbox
 
