@@ -28,6 +28,7 @@ fn write_message(sender: Address, own: Report) -> Text {
     to: [smtp.Mailbox { name: "", address: own.producer.to_smtp() }],
     subject: own.subject(),
     text: own.plain_text(),
+    html: own.html(),
     // This keeps out-of-office replies away from the desk (RFC 3834).
     headers: [smtp.Header { name: "Auto-Submitted", value: "auto-generated" }],
   }

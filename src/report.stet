@@ -1,4 +1,5 @@
 // One producer's report, and its wording.
+import markup
 import unicode
 import ./address { Address }
 import ./program_log { Program }
@@ -93,4 +94,39 @@ pub fn Report.plain_text(self) -> Text {
 
   grid = unicode.format_table(rows, Column.all.map(column => column.align))
   "{@summary()}.\n\n{grid}\n{explanation}\n"
+}
+
+// Most mail programs show plain text in a proportional font, which would jumble its columns.
+pub fn Report.html(self) -> Html {
+  headings = Column.all.map(column => column.html_heading())
+  rows = @programs.map(html_row)
+  """
+    <!doctype html>
+    <meta charset="utf-8">
+    <body style="font-family: sans-serif">
+    <p>{@summary()}.</p>
+    <table border="1" cellpadding="6" style="border-collapse: collapse; border-color: #ccc">
+    <tr>{headings}</tr>
+    {rows}
+    </table>
+    <p>{explanation}</p>
+    </body>
+    """
+}
+
+fn Column.html_heading(self) -> Html {
+  "<th align='{@align.name}' valign='bottom'>{@group}<br>{@heading}</th>"
+}
+
+fn Column.html_cell(self, program: Program) -> Html {
+  "<td align='{@align.name}'>{@cell(program)}</td>"
+}
+
+fn html_row(program: Program) -> Html {
+  cells = Column.all.map(column => column.html_cell(program))
+  if program.is_flagged() {
+    "<tr style='background: #fde2e0; color: #7a1008'>{cells}</tr>\n"
+  } else {
+    "<tr>{cells}</tr>\n"
+  }
 }

@@ -39,3 +39,21 @@ test "a title can't break the table or control a terminal" {
   own.programs[0].title = "Two\nlines\u{1b}[2J"
   expect own.plain_text().lines()[4].starts_with("Two\u{fffd}lines\u{fffd}[2J  OVER ")
 }
+
+fn html_rows(own: Report) -> List<Text> {
+  own.html().text().lines().filter(line => line.starts_with("<tr")).map(line => copy line)
+}
+
+test "the HTML table has the same cells, and colors only the flagged rows" {
+  [_, fits, under] = html_rows(samples.reports()[0]) else panic("there are two programs")
+  expect fits.starts_with("<tr>") and under.starts_with("<tr style=")
+  cells = under.split_text("</td>").filter_map(cell => cell.cut_last('>').1)
+  expect cells.join(" ").trim()
+    == "Late Review UNDER 23:30 23:30:00;00 00:14:31;10 00:44:31;10 80060 0:44:31.335 0:45:00.000 -28.665 10.000"
+}
+
+test "a title can't add markup" {
+  var own = copy samples.reports()[1]
+  own.programs[0].title = "<b>Q&A"
+  expect html_rows(own)[1].contains(">&lt;b&gt;Q&amp;A<")
+}

@@ -98,6 +98,8 @@ for security in ["plain", "starttls", "tls"]:
     ann, bob = [mail.get_body(["plain"]).get_content() for _, _, mail in inbox]
     assert "\nCafé <Live>  ok " in ann and "0:59:59.996" in ann and "hack" not in ann, ann
     assert "\n.hack    OVER " in bob and "1:00:01.998" in bob and "Café" not in bob, bob
+    html = inbox[0][2].get_body(["html"]).get_content()
+    assert ">Café &lt;Live&gt;<" in html and ">0:59:59.996<" in html and "hack" not in html, html
 
 for security in ["starttls", "tls"]:
     run, inbox = send(security, {})
