@@ -81,3 +81,18 @@ test "however the relay treats each producer, nobody is mailed twice and each ou
     }
   }
 }
+
+test "any title, and any address that's accepted, makes a plain ASCII message" (title: Text) {
+  odd = each(
+    "a..b@tv.example",
+    "o'neil+x@TV.example",
+    "a@[192.0.2.1]",
+    "a@localhost",
+    "a@{"x".repeat(60)}.example",
+  )
+  sender = Address.read(odd) else panic("that's an address")
+  var own = Report { ..samples.reports()[0], producer: sender }
+  own.programs[0].title = title
+  message = write_message(sender, own)
+  expect message.is_ascii() and message.lines().all(line => line.size <= 998)
+}

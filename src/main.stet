@@ -1,6 +1,5 @@
 import cli
 import io
-import net
 import settings
 import system
 import ./address { Address }
@@ -108,8 +107,12 @@ fn send_reports(reports: [Report], options: SendOptions) -> u8 {
 }
 
 fn run(command: Command) -> u8 {
-  claim before net.connect(_, _) { Schedule.parse returned _ and program_log.parse returned _ }
-  claim if command is :check(_, _) { net.connect never called }
+  claim before Relay.deliver(_, _, _, _) {
+    Schedule.parse returned _ and program_log.parse returned _
+  }
+
+  claim if command is :check(_, _) { Relay.deliver never called }
+  claim never uses network except [Relay.deliver]
 
   match command {
     :check(log_file, schedule_file) => {

@@ -24,13 +24,18 @@ pub fn Row.refuse(self, column: Str, reason: Str) -> BadRow {
 
 // Calls `handle` with each row that isn't blank, and then fails if any of them was bad.
 pub fn each_row(text: Str, columns: [Str], handle: fn(Row) fails BadRow) {
+  // A bad row is never just left out.
+  claim if succeeds { handle_row never failed }
+
   var mistakes = List<Mistake>()
   {
     var reader = open(text, columns)
     while reader.next() {
+      invariant if mistakes.is_empty() { handle_row never failed }
+
       // A spreadsheet saves an empty row as a line of commas.
       if reader.row.all(cell => cell.is_blank()) { continue }
-      handle(current_row(reader, columns)) catch e {
+      handle_row(current_row(reader, columns), handle) catch e {
         mistakes.push(Mistake { line: reader.line, message: e.message })
       }
     }
@@ -40,6 +45,9 @@ pub fn each_row(text: Str, columns: [Str], handle: fn(Row) fails BadRow) {
 
   if not mistakes.is_empty() { fail Mistakes { all: mistakes } }
 }
+
+// This is only here because a claim can't name the calls of `handle` itself.
+fn handle_row(row: Row, handle: fn(Row) fails BadRow) { handle(row) }
 
 fn open(text: Str, columns: [Str]) -> csv.Reader {
   var reader = csv.named_reader(text, ',')

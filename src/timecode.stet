@@ -65,6 +65,8 @@ Label is Shown {
 }
 
 pub fn Label.to_frames(self) -> Frames {
+  claim (result == 0) == ((@hour, @minute, @second, @frame) == (0, 0, 0, 0))
+
   minutes = @hour * 60 + @minute
   skipped = 2 * (minutes - minutes / 10)
   minutes * frames_per_full_minute + @second * 30 + @frame - skipped
