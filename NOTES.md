@@ -28,3 +28,23 @@
 6. Nobody is mailed from a log or a schedule that has a mistake in it.
 7. A run mails nobody twice, and never says that a report was sent unless the relay accepted it. A
    producer whom the relay refuses doesn't keep the others from getting theirs.
+
+## Other rules
+
+- A label may also be written `HH;MM;SS;FF`. One with a colon before the frames is refused, since
+  that marks non-drop timecode. Hours go up to 23.
+- Half a millisecond is rounded up. A program that misses its tolerance by less than that is still
+  flagged, though its rounded difference equals the tolerance.
+- A slot's length and its tolerance are each at most a day, with at most three decimals.
+- Space around a cell, the case of a heading and blank rows are ignored. Slot names match exactly.
+- An empty cell, a slot that's in the schedule twice and a log with no programs are mistakes.
+- The log's mistakes are listed once the schedule has none. A row shows only its first mistake, and
+  nothing below a line of broken CSV is checked.
+- Addresses are ASCII. Two are the same producer if they differ only in the case of the domain.
+- Every producer gets a report, flagged or not, as plain text and HTML. Its rows are in the log's
+  order.
+- An `--only` address that isn't in the log stops the run before anything is mailed.
+- If the relay can't be reached, secured or signed in to, the remaining reports aren't tried.
+- The relay has a minute to answer a command, and ten to confirm a message. One that it neither
+  accepts nor refuses is reported as "may or may not have been sent".
+- It never falls back from TLS to plain text, and never sends a password without TLS.

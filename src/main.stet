@@ -16,11 +16,11 @@ type Command =
   | send(log: cli.File, schedule: cli.File, SendOptions)  // mail each producer their report
 
 data SendOptions {
-  relay: settings.Peer,  // the mail relay
+  relay: settings.Peer,            // the mail relay
   security: Security = :starttls,  // how to encrypt the connection to it
-  user: Text?,  // sign in to it as this user, with the password in SMTP_PASSWORD
-  from: Address,  // the address that the reports come from
-  only: List<Address>,  // mail just this producer, as when sending again; may be repeated
+  user: Text?,                     // sign in to it as this user, with the password in SMTP_PASSWORD
+  from: Address,                   // the address that the reports come from
+  only: List<Address>,             // mail just this producer, as when sending again
 } where user is none or security is not :plain, "--user would send the password unencrypted"
 
 Command is cli.Cli
