@@ -18,9 +18,10 @@ The first report begins:
     Evening News  ok      18:00  18:00:00;00  18:29:30;00  00:29:30;00   53046   0:29:29.968  0:29:30.000      -0.032      2.000
     Late Review   UNDER   23:30  23:30:00;00  00:14:31;10  00:44:31;10   80060   0:44:31.335  0:45:00.000     -28.665     10.000
 
-To mail them, name your relay and the desk's address:
+To mail them, name your relay and the desk's address. This is for an unencrypted one on this machine:
 
-    tmp/main send example/log.csv example/schedule.csv --relay localhost:2525 --from desk@tv.example
+    tmp/main send example/log.csv example/schedule.csv --from desk@tv.example \
+      --relay localhost:2525 --security plain
 
 - `--security` is `starttls` (the default), `tls` (usual on port 465) or `plain`.
 - `--user NAME` signs in, with the password in the variable `SMTP_PASSWORD`.
@@ -28,6 +29,8 @@ To mail them, name your relay and the desk's address:
 
 It prints a line for each producer, saying whether their report was sent. It doesn't retry or
 remember earlier runs, so use `--only` to send again to those who were missed.
+
+If you move the program, keep the TLS helper that's built beside it in the same folder.
 
 | Exit code | Meaning |
 |-|-|
