@@ -52,6 +52,53 @@ test "the HTML table has the same cells, and colors only the flagged rows" {
     == "Late Review UNDER 23:30 23:30:00;00 00:14:31;10 00:44:31;10 80060 0:44:31.335 0:45:00.000 -28.665 10.000"
 }
 
+// The words in each cell of a row, whose cells end with `closing_tag`.
+fn html_cells(row: Str, closing_tag: Str) -> List<Text> {
+  pieces = row.replace("<br>", " ").split_text(closing_tag).map(piece => copy piece)
+  pieces[..pieces.size - 1].filter_map(
+    piece => piece.cut_last('>').1.map(words => copy words.trim())
+  )
+}
+
+test "the HTML table's headings say which cells are labels, and which is true elapsed time" {
+  [heading_row, over] = html_rows(samples.reports()[1]) else panic("there's one program")
+  headings = html_cells(heading_row, "</th>")
+  cells = html_cells(over, "</td>")
+  expect headings.size == cells.size
+  expect List.filled_by(cells.size, index => "{headings[index]}: {cells[index]}") == [
+    "Program: Garden Hour",
+    "Result: OVER",
+    "Slot: 18:30",
+    "Label in: 18:30:00;00",
+    "Label out: 18:58:12;15",
+    "Label duration: 00:28:12;15",
+    "Frames: 50723",
+    "True elapsed time: 0:28:12.457",
+    "Slot length: 0:28:00.000",
+    "Difference (seconds): +12.457",
+    "Tolerance (seconds): 5.000",
+  ]
+  expect over.starts_with("<tr style=")
+}
+
+test "the HTML part has the same summary and explanation as the plain text" {
+  own = samples.reports()[each(0..3)]
+  lines = own.plain_text().lines().map(line => copy line)
+  html = own.html().text().replace("&#39;", "'")
+  expect html.contains("<p>{lines[0]}</p>")
+  expect html.contains("<p>{lines.last_items(3).join("\n")}</p>")
+}
+
+test "both parts have a row for each program, however many there are and however alike" {
+  example = samples.reports()[0]
+  own = Report { ..example, programs: example.programs.repeat(150) }
+  expect own.summary() == "150 of 300 programs flagged"
+  expect html_rows(own)[1..] == html_rows(example)[1..].repeat(150)
+
+  rows = example.plain_text().lines()[4..6].join("\n") + "\n"
+  expect own.plain_text().contains("(seconds)\n{rows.repeat(150)}\nLabels are")
+}
+
 test "a title can't add markup" {
   var own = copy samples.reports()[1]
   own.programs[0].title = "<b>Q&A"
