@@ -52,11 +52,17 @@ fn Relay.converse(self, edit client: smtp.Client, message: Str) -> Outcome {
   connection = net.connect(@peer.host, @peer.port)
   if @security is :tls { @secure(connection) }
   var step = smtp.Step.need_input, out = List<u8>()
+  var awaited = client.stage(), deadline = Clock.monotonic() + reply_timeout
   loop {
     match step {
       :need_input => {
-        timeout = if client.stage() is :end_of_data { confirmation_timeout } else { reply_timeout }
-        reply = exchange(connection, edit out, timeout)
+        // The time starts again for each answer, but not for each piece of one.
+        if not out.is_empty() or client.stage() != awaited {
+          awaited = client.stage()
+          deadline = Clock.monotonic() + time_to_answer(awaited)
+        }
+
+        reply = exchange(connection, edit out, deadline - Clock.monotonic())
           else return broken_off(client, "the relay closed the connection")
         step = client.read(reply, edit out)
       }
@@ -83,6 +89,10 @@ fn Relay.converse(self, edit client: smtp.Client, message: Str) -> Outcome {
       }
     }
   }
+}
+
+fn time_to_answer(stage: smtp.Stage) -> Duration {
+  if stage is :end_of_data { confirmation_timeout } else { reply_timeout }
 }
 
 fn Relay.secure(self, connection: net.Conn) {

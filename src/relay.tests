@@ -47,6 +47,56 @@ test "a relay that breaks down after the message may have sent it" {
   expect outcome_with(".", each_breakdown()) is :unconfirmed(_)
 }
 
+fn each_slowness(time: Duration) -> Reaction { each(:delay(time), :trickle(time)) }
+
+test "the relay has a minute to answer each command" {
+  at = each("greeting", "EHLO", "MAIL", "RCPT", "DATA")
+  expect outcome_with(at, each_slowness(59s)) == :sent
+  expect outcome_with(at, each_slowness(61s)) is :unusable(_) | :not_sent(_)
+}
+
+test "the relay has ten minutes to confirm a message" {
+  expect outcome_with(".", each_slowness(599s)) == :sent
+  expect outcome_with(".", each_slowness(601s)) is :unconfirmed(_)
+}
+
+test "each answer has its own time, however long the earlier ones took" {
+  var server = ScriptedRelay {
+    quirks: ["greeting", "EHLO", "MAIL", "RCPT", "DATA"].map(at => Quirk {
+      at,
+      reaction: :delay(59s),
+    }),
+  }
+
+  server.quirks.push(Quirk { at: ".", reaction: :delay(599s) })
+  expect server.serve(() => deliver_to_ann(local_relay())) == :sent
+}
+
+test "commands that are sent together have a minute each" {
+  var server = ScriptedRelay {
+    quirks: [
+      Quirk { at: "EHLO", reaction: :answer("250-hello\r\n250 PIPELINING") },
+      Quirk { at: "MAIL", reaction: :delay(59s) },
+      Quirk { at: "RCPT", reaction: :delay(118s) },
+      Quirk { at: "DATA", reaction: :delay(177s) },
+    ],
+  }
+
+  expect server.serve(() => deliver_to_ann(local_relay())) == :sent
+}
+
+test "a wait whose time has already run out fails at once" {
+  var server = ScriptedRelay { quirks: [Quirk { at: "greeting", reaction: :stall }] }
+  server.serve(() => {
+    peer = local_relay().peer
+    connection = net.connect(peer.host, peer.port) catch _ { panic("the server is listening") }
+    var out = List<u8>()
+    start = Clock.monotonic()
+    expect exchange(connection, edit out, each(0s, 0s - 1ms)) fails _
+    expect Clock.monotonic() - start < 1s
+  })
+}
+
 test "an odd answer to the message is neither a yes nor a no" {
   expect outcome_with(".", :answer("299 perhaps")) == :unconfirmed("the relay answered 299 perhaps")
 }

@@ -1,12 +1,21 @@
 // A mail server for tests, which accepts mail except where its script says otherwise.
 import settings
+import tasks
 import test_peers { PeerEvent, Step, with_peers }
 import ./relay { Relay, Security }
 
-pub type Reaction = answer(Text) | hang_up | reset | stall
+pub type Reaction =
+  | answer(Text)
+  | delay(Duration)    // Gives the usual answer, that much later.
+  | trickle(Duration)  // The same, but the answer has two lines, and the first comes halfway.
+  | hang_up
+  | reset
+  | stall
 
 // `at` is the start of a command, "greeting", or ". ADDRESS" for the end of a message to ADDRESS.
 pub data Quirk { at: Text, reaction: Reaction }
+
+fn Quirk.is_only_slow(self) -> Bool { @reaction is :delay(_) | :trickle(_) }
 
 pub data Message { to: Text, text: Text }
 
@@ -26,7 +35,18 @@ pub fn local_relay(security: Security = :plain) -> Relay {
 // Runs `program` with this server listening at `local_relay`.
 pub fn ScriptedRelay.serve<R: Owned + Copy>(edit self, program: concurrent fn() -> R) -> R {
   servers = [test_peers.Server { port: 25 }]
-  run = with_peers(2h, servers, [], (event, bytes) => @hear(event, edit bytes), program)
+  run = with_peers(
+    2h,
+    servers,
+    [],
+    (event, bytes) => @hear(event, edit bytes),
+    () => {
+      answer = program()
+      _ = tasks.sleep(1m)  // This lets a slow server finish its script after the program gave up.
+      answer
+    },
+  )
+
   expect run.unfinished_steps.is_empty()
   run.result else panic("the program didn't finish:\n{test_peers.format_traffic(run.traffic)}")
 }
@@ -50,7 +70,7 @@ fn ScriptedRelay.hear(edit self, event: PeerEvent, edit bytes: List<u8>) -> List
   @commands.push(command)
   if command.strip_prefix("RCPT TO:<") is some(rest) { @recipient = rest.trim_suffix(">") }
   if command == "DATA" {
-    @is_in_message = not @quirks.any(quirk => quirk.at == "DATA")
+    @is_in_message = not @quirks.any(quirk => quirk.at == "DATA" and not quirk.is_only_slow())
   }
 
   @react(command, usual_answer(command.cut(' ').0))
@@ -69,6 +89,11 @@ fn ScriptedRelay.react(self, at: Str, usual: Str) -> List<Step> {
     else return [test_peers.send(0, "{usual}\r\n")]
   match quirk.reaction {
     :answer(text) => [test_peers.send(0, "{text}\r\n")]
+    :delay(time) => [test_peers.send(time.ms(), "{usual}\r\n")]
+    :trickle(time) => [
+      test_peers.send(time.ms() / 2, "{usual[..3]}-wait\r\n"),
+      test_peers.send(time.ms() / 2, "{usual}\r\n"),
+    ]
     :hang_up => [Step { action: :close }]
     :reset => [Step { action: :reset }]
     :stall => []
