@@ -1,6 +1,6 @@
 import fake_net
 import ./samples
-import ./scripted_relay { Quirk, Reaction, ScriptedRelay, local_relay }
+import ./scripted_relay { Quirk, Reaction, ScriptedRelay, Treatment, local_relay }
 
 with fake_net
 
@@ -40,26 +40,6 @@ test "an unusable relay is tried only once" {
   expect server.connections == 1
 }
 
-// What the relay does about one producer.
-type Treatment =
-  | accept
-  | refuse_address
-  | drop_at_address
-  | refuse_message
-  | drop_message
-  | ignore_message
-
-fn Treatment.quirk(self, to: Str) -> Quirk? {
-  match self {
-    :accept => none
-    :refuse_address => Quirk { at: "RCPT TO:<{to}", reaction: :answer("550 no") }
-    :drop_at_address => Quirk { at: "RCPT TO:<{to}", reaction: :reset }
-    :refuse_message => Quirk { at: ". {to}", reaction: :answer("554 spam") }
-    :drop_message => Quirk { at: ". {to}", reaction: :hang_up }
-    :ignore_message => Quirk { at: ". {to}", reaction: :stall }
-  }
-}
-
 test "however the relay treats each producer, nobody is mailed twice and each outcome is true" {
   treatments = [
     ("ann@tv.example", each(Treatment.all)),
@@ -80,6 +60,31 @@ test "however the relay treats each producer, nobody is mailed twice and each ou
       :drop_message | :ignore_message => expect outcomes[index] is :unconfirmed(_) and copies == 1
     }
   }
+}
+
+test "a message has its own producer's report, as text and as HTML, and nobody else's" {
+  var server = ScriptedRelay {}
+  _ = server.serve(send_example_day)
+  expect server.received.size == 3
+  for message in server.received {
+    for own in samples.reports() {
+      is_theirs = message.to == "{own.producer}"
+      for part in [own.plain_text(), own.html().text()] {
+        expect message.text.contains(smtp.quoted_printable(part)) == is_theirs
+      }
+    }
+  }
+}
+
+test "a message asks for no automatic replies, and has an id of its own" {
+  var server = ScriptedRelay {}
+  _ = server.serve(send_example_day)
+  expect server.received.all(message => message.text.contains("\nAuto-Submitted: auto-generated\r"))
+  ids = server.received.filter_map(message => {
+    message.text.lines().first_where(line => line.starts_with("Message-ID:")).map(line => copy line)
+  })
+
+  expect Set.of(ids).size == 3
 }
 
 test "any title, and any address that's accepted, makes a plain ASCII message" (title: Text) {

@@ -1,8 +1,12 @@
 // These tests run the real main on a simulated machine.
 import server/scenarios {
-  CommandResult, checkpoint, mail_relay_address, run_command, set_peer, write_file,
+  CommandResult, checkpoint, mail_relay_address, run_command, set_certificate_problem, set_peer,
+  start_command, wait, write_file,
 }
+import fake_net
+import system { FakeLog, FakeStdout }
 import ./samples
+import ./scripted_relay { ScriptedRelay, Treatment, local_relay }
 
 fn with_example_day(scene: fn()) {
   _ = mail_relay_address("smtp")
@@ -14,9 +18,11 @@ fn with_example_day(scene: fn()) {
   )
 }
 
-fn send(more: Str = "") -> CommandResult {
-  run_command("send log slots --relay {mail_relay_address("smtp")} --from desk@tv.example {more}")
+fn send_arguments() -> Text {
+  "send log slots --relay {mail_relay_address("smtp")} --from desk@tv.example"
 }
+
+fn send(more: Str = "") -> CommandResult { run_command("{send_arguments()} {more}") }
 
 test "check prints each producer's report" with scenarios {
   [ann, bob, cy] = samples.reports().map(own => own.plain_text()) else panic("there are three")
@@ -131,6 +137,68 @@ test "reports that weren't sent are named, and exit with 3" with scenarios {
 
         """,
     }
+  })
+}
+
+test "a report that the relay never confirms isn't called sent, and exits with 3" with scenarios {
+  with_example_day(() => {
+    set_peer("smtp", :drop)
+    expect send("--only bob@tv.example") == CommandResult {
+      exit_code: 3,
+      stderr: "runtimes: bob@tv.example: may or may not have been sent: the relay closed the connection\n",
+    }
+  })
+}
+
+test "however the relay treats each producer, the operator is told just that"
+    with fake_net, Log = FakeLog.new(), Stdout, Console = FakeStdout.new() {
+  treatments = [
+    ("ann@tv.example", each(Treatment.all), "1 of 2 programs flagged"),
+    ("bob@tv.example", each(Treatment.all), "1 of 1 program flagged"),
+    ("cy@tv.example", each(Treatment.all), "0 of 1 program flagged"),
+  ]
+  var server = ScriptedRelay {
+    quirks: treatments.filter_map(((to, treatment, _)) => treatment.quirk(to)),
+  }
+
+  from = Address.read("desk@tv.example") else panic("that's an address")
+  options = SendOptions { relay: local_relay().peer, security: :plain, user: none, from, only: [] }
+  exit_code =
+    server.serve(() => send_reports(samples.reports(), options) catch _ { panic("it has no user") })
+
+  var printed = "", complaints = List<Text>()
+  for (to, treatment, summary) in treatments {
+    match treatment {
+      :accept => printed.add("{to}: sent, {summary}\n")
+      :refuse_address | :drop_at_address | :refuse_message =>
+        complaints.push("runtimes: {to}: not sent: ")
+      :drop_message | :ignore_message =>
+        complaints.push("runtimes: {to}: may or may not have been sent: ")
+    }
+  }
+
+  expect Stdout.out == printed.bytes
+  expect Log.lines.size == complaints.size
+  for index, line in Log.lines { expect line.starts_with(complaints[index]) }
+  expect exit_code == if complaints.is_empty() { 0 } else { 3 }
+}
+
+test "a run that's still going has already said who was mailed" with scenarios {
+  with_example_day(() => {
+    set_peer("smtp", :slow(30s))
+    process = start_command(send_arguments())
+    wait(45s)
+    expect process.stdout() == "ann@tv.example: sent, 1 of 2 programs flagged\n"
+    expect process.wait_for_exit(2m) == 0
+  })
+}
+
+test "without --security, a relay whose certificate isn't trusted gets no mail" with scenarios {
+  with_example_day(() => {
+    since = checkpoint()
+    set_certificate_problem("smtp", :wrong_host)
+    expect send().exit_code == 3
+    expect since.outgoing_calls("MAIL").is_empty()
   })
 }
 

@@ -17,6 +17,26 @@ pub data Quirk { at: Text, reaction: Reaction }
 
 fn Quirk.is_only_slow(self) -> Bool { @reaction is :delay(_) | :trickle(_) }
 
+// What the relay does about one producer.
+pub type Treatment =
+  | accept
+  | refuse_address
+  | drop_at_address
+  | refuse_message
+  | drop_message
+  | ignore_message
+
+pub fn Treatment.quirk(self, to: Str) -> Quirk? {
+  match self {
+    :accept => none
+    :refuse_address => Quirk { at: "RCPT TO:<{to}", reaction: :answer("550 no") }
+    :drop_at_address => Quirk { at: "RCPT TO:<{to}", reaction: :reset }
+    :refuse_message => Quirk { at: ". {to}", reaction: :answer("554 spam") }
+    :drop_message => Quirk { at: ". {to}", reaction: :hang_up }
+    :ignore_message => Quirk { at: ". {to}", reaction: :stall }
+  }
+}
+
 pub data Message { to: Text, text: Text }
 
 pub data ScriptedRelay {
