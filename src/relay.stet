@@ -28,6 +28,25 @@ pub type Outcome =
   | unconfirmed(reason: Text)
 
 pub fn Relay.deliver(self, sender: Address, recipient: Address, message: Str) -> Outcome {
+  // The client only gives the step `sent` if the relay accepted the whole message.
+  claim (result is :sent) == smtp.Client.read returned :sent
+
+  // It hands over this message, for this recipient alone, at most once.
+  claim before smtp.Client.new(_, _, to, _) { to.size == 1 and to[0].as_str() == recipient.text() }
+  claim before smtp.Client.write_data(_, chunk, _) { chunk == message.bytes }
+  claim smtp.Client.end_data.calls.size <= 1
+
+  // The operator sends again to whoever is called "not sent", so they mustn't have the message.
+  claim if result is :not_sent(_) | :unusable(_) {
+    not smtp.Client.end_data called or smtp.Client.read returned :failed(:refused)
+  }
+
+  // A password never goes out unencrypted, and nor does a message unless that was asked for.
+  claim before smtp.Client.sign_in(_, _, _, _) { Tls.connect returned :secured }
+  claim before smtp.Client.write_data(_, _, _) {
+    @security is :plain or Tls.connect returned :secured
+  }
+
   var client = @new_client(sender, recipient)
   @converse(edit client, message) catch e { broken_off(client, "{e}") }
 }
@@ -49,11 +68,26 @@ fn Relay.new_client(self, sender: Address, recipient: Address) -> smtp.Client {
 }
 
 fn Relay.converse(self, edit client: smtp.Client, message: Str) -> Outcome {
+  proved require is_next_step(:need_input, client)
+  proved require @security is :tls or @is_safe_without_tls(client)
+
+  // Once the relay has the message, only an error code shows that it won't deliver it.
+  claim if succeeds and result is :not_sent(_) | :unusable(_) {
+    not smtp.Client.end_data called or client.code >= 400
+  }
+
   connection = net.connect(@peer.host, @peer.port)
   if @security is :tls { @secure(connection) }
   var step = smtp.Step.need_input, out = List<u8>()
   var awaited = client.stage(), deadline = Clock.monotonic() + reply_timeout
   loop {
+    invariant is_next_step(step, client)
+    invariant (step is :sent) == smtp.Client.read returned :sent
+    invariant if step is :failed(:refused) { smtp.Client.read returned :failed(:refused) }
+    invariant Tls.connect returned :secured or @is_safe_without_tls(client)
+    invariant smtp.Client.end_data.calls.size <= 1
+    invariant not smtp.Client.end_data called or is_past_the_message(step, client)
+
     match step {
       :need_input => {
         // The time starts again for each answer, but not for each piece of one.
@@ -64,7 +98,7 @@ fn Relay.converse(self, edit client: smtp.Client, message: Str) -> Outcome {
 
         reply = exchange(connection, edit out, deadline - Clock.monotonic())
           else return broken_off(client, "the relay closed the connection")
-        step = client.read(reply, edit out)
+        step = read_reply(edit client, reply, edit out)
       }
       :send_body => {
         if not client.write_data(message, edit out) { panic("the client asked for the body") }
@@ -89,6 +123,22 @@ fn Relay.converse(self, edit client: smtp.Client, message: Str) -> Outcome {
       }
     }
   }
+}
+
+// This is only here to claim what smtp doesn't say of `read`.
+fn read_reply(edit client: smtp.Client, reply: [u8], edit out: List<u8>) -> smtp.Step {
+  claim if result is :sign_in { client.is_signing_in() }
+
+  spec was_past_message = not (old client).has_failed() and (old client).stage() is :end_of_data
+  claim if was_past_message {
+    result is :need_input | :sent | :partly_sent | :failed(:refused | :malformed)
+  }
+
+  claim if was_past_message and result is :need_input | :failed(_) {
+    client.stage() is :end_of_data
+  }
+
+  client.read(reply, edit out)
 }
 
 fn time_to_answer(stage: smtp.Stage) -> Duration {
@@ -140,4 +190,26 @@ fn broken_off(client: smtp.Client, take reason: Text) -> Outcome {
 
 fn undelivered(client: smtp.Client, take reason: Text) -> Outcome {
   if client.has_sent_mail_command { :not_sent(reason) } else { :unusable(reason) }
+}
+
+// The client is in the state that `step` is meant for.
+spec fn is_next_step(step: smtp.Step, client: smtp.Client) -> Bool {
+  client.is_consistent() and match step {
+    :need_input => not client.is_finished()
+    :start_tls => client.is_waiting_for_tls_handshake()
+    :sign_in => client.is_signing_in()
+    :send_body => client.is_in_body()
+    :sent | :partly_sent | :failed(_) => true
+  }
+}
+
+// All that's left of the session is the relay's answer to the message.
+spec fn is_past_the_message(step: smtp.Step, client: smtp.Client) -> Bool {
+  step is :sent | :partly_sent
+    or (step is :need_input | :failed(:refused | :malformed) and client.stage() is :end_of_data)
+}
+
+// The client won't give the password yet, nor the message unless the operator chose plain text.
+spec fn Relay.is_safe_without_tls(self, client: smtp.Client) -> Bool {
+  not client.can_sign_in() and (@security is :plain or client.is_waiting_for_tls())
 }
