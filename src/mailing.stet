@@ -9,7 +9,16 @@ import ./report { Report }
 // has still said who was mailed.
 pub fn send_all(via: Relay, sender: Address, reports: [Report], tell: fn(Report, Outcome)) {
   var is_relay_usable = true
-  for own in reports {
+  for index, own in reports {
+    invariant is_relay_usable == not Relay.deliver returned :unusable(_)
+    invariant if is_relay_usable {
+      every i in 0..index { Relay.deliver(recipient: reports[i].producer) called }
+    }
+
+    invariant every Relay.deliver(_, _, to, _) returned _ {
+      any i in 0..index { reports[i].producer == to }
+    }
+
     // Trying an unusable relay again would mean waiting out its timeout for every producer.
     outcome: Outcome = if is_relay_usable {
       via.deliver(sender, own.producer, write_message(sender, own))

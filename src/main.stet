@@ -33,12 +33,38 @@ SendOptions is cli.Cli {
   only as "--only ADDRESS"
 }
 
+spec fn SendOptions.includes(self, producer: Address) -> Bool {
+  @only.is_empty() or @only.has(producer)
+}
+
 const exit_mistakes: u8 = 1
 const exit_cannot_start: u8 = 2
 const exit_not_all_sent: u8 = 3
 
 // Ends the run before anything is mailed.
 data Stop { exit_code: u8, messages: List<Text> }
+
+// These rules hold for the whole program, which has no other way to the network.
+claim never uses network except [Relay.deliver]
+
+// Nobody is mailed from a file that has a mistake, and nobody is mailed twice.
+claim before Relay.deliver(_, _, _, _) {
+  Schedule.parse returned _ and program_log.parse returned _
+}
+
+claim before Relay.deliver(_, _, to, _) { not Relay.deliver(recipient: to) called }
+
+// Each message is written from its recipient's report, which has all of their programs in the log,
+// and nobody else's.
+claim before Relay.deliver(_, _, to, message) {
+  last mailing.write_message(_, own) returned written and written == message and own.producer == to
+}
+
+claim before mailing.write_message(_, own) {
+  any program_log.parse(_, _) returned programs {
+    own.programs == programs.filter(program => program.producer == own.producer)
+  }
+}
 
 fn read_text(file: cli.File) -> Text {
   io.read_text(file.path()) catch e {
@@ -91,6 +117,26 @@ fn read_login(name: Text?) -> Login? {
 }
 
 fn send_reports(reports: [Report], options: SendOptions) -> u8 {
+  proved require report.is_one_each(reports)
+
+  // The proof of the same rule for the whole program needs this.
+  claim before Relay.deliver(_, _, to, _) { not Relay.deliver(recipient: to) called }
+
+  // Everyone is tried, whoever is refused, unless the relay itself can't be used.
+  claim if succeeds {
+    Relay.deliver returned :unusable(_)
+      or every own in reports { Relay.deliver(recipient: own.producer) called }
+  }
+
+  // Only a report that the relay accepted is printed as sent.
+  claim before Console.print(line) {
+    last Relay.deliver(_, _, to, _) returned :sent and line.starts_with("{to}: ")
+  }
+
+  claim if succeeds {
+    (result == 0) == every own in reports { Relay.deliver(recipient: own.producer) returned :sent }
+  }
+
   var exit_code: u8 = 0
   via = Relay { peer: options.relay, security: options.security, login: read_login(options.user) }
   mailing.send_all(via, options.from, reports, (own, outcome) => {
@@ -107,12 +153,21 @@ fn send_reports(reports: [Report], options: SendOptions) -> u8 {
 }
 
 fn run(command: Command) -> u8 {
-  claim before Relay.deliver(_, _, _, _) {
-    Schedule.parse returned _ and program_log.parse returned _
+  claim if command is :check(_, _) { Relay.deliver never called }
+  claim before Relay.deliver(_, _, to, _) {
+    command is :send(_, _, options) and options.includes(to)
   }
 
-  claim if command is :check(_, _) { Relay.deliver never called }
-  claim never uses network except [Relay.deliver]
+  // If `send` exits with 0, the relay accepted a report for everyone who was meant to get one.
+  claim if succeeds and result == 0 and command is :send(_, _, options) {
+    any program_log.parse(_, _) returned programs {
+      every program in programs {
+        if options.includes(program.producer) {
+          Relay.deliver(recipient: program.producer) returned :sent
+        }
+      }
+    }
+  }
 
   match command {
     :check(log_file, schedule_file) => {

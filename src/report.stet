@@ -18,13 +18,18 @@ pub fn by_producer(programs: [Program]) -> List<Report> {
     any report in result { report.producer == program.producer }
   }
 
-  claim every i in 0..result.size {
-    every j in 0..i { result[i].producer != result[j].producer }
-  }
+  claim is_one_each(result)
 
   programs
     .group_by(program => program.producer)
     .map((producer, own) => Report { producer, programs: own })
+}
+
+// No producer has two of the reports.
+pub spec fn is_one_each(reports: [Report]) -> Bool {
+  every i in 0..reports.size {
+    every j in 0..i { reports[i].producer != reports[j].producer }
+  }
 }
 
 pub fn Report.summary(self) -> Text {
