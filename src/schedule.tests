@@ -39,3 +39,29 @@ test "broken CSV is reported after the mistakes above it" {
   expect mistakes_in("slot,length,tolerance\nA,0:30:00,\nB,0:30:00\n")
     == ["2: tolerance is empty", "3: a row has a different number of cells than the header"]
 }
+
+test "a blank row is ignored wherever it is, and however many cells it has" {
+  blank = each("", " ", "\u{a0}", ",", ",,", " , ,\t, ,")
+  text = "{blank}\nslot,length,tolerance\n{blank}\nA,0:30:00,2\n{blank}\n"
+  expect Schedule.parse(text).slots.keys() == ["A"]
+  expect mistakes_in("{text}B,0:30:00,") == ["6: tolerance is empty"]
+}
+
+test "a heading may be repeated only if its column isn't used" {
+  expect mistakes_in("Note,slot,length,tolerance,note,Note\n,A,0:30:00,2,,") == []
+  expect mistakes_in("slot,length,tolerance,Length\nA,0:30:00,2,0:15:00")
+    == ["1: two columns have the same name"]
+}
+
+test "any space around a heading or a cell is ignored" {
+  schedule = Schedule.parse("slot\u{a0},length,tolerance\n\u{a0}A\u{a0},0:30:00,2")
+  expect schedule.find("A") is not none
+}
+
+test "nothing below a row with too many cells, or a stray quote, is checked" {
+  (row, message) = each(
+    ("A,0:30:00,0,5", "a row has a different number of cells than the header"),
+    ("\"A,0:30:00,2", "a quote isn't closed"),
+  )
+  expect mistakes_in("slot,length,tolerance\n{row}\nB,,\n") == ["2: {message}"]
+}
