@@ -1,6 +1,11 @@
+import random
+
+fn two_slots() -> Schedule {
+  Schedule.parse("slot,length,tolerance\nhour,1:00:00,1\nminute,0:01:00,0\n")
+}
+
 fn parse_rows(rows: Str) -> List<Program> {
-  slots = Schedule.parse("slot,length,tolerance\nhour,1:00:00,1\nminute,0:01:00,0\n")
-  parse("program,producer,slot,in,out\n{rows}", slots)
+  parse("program,producer,slot,in,out\n{rows}", two_slots())
 }
 
 test "each program is checked against its own slot" {
@@ -36,4 +41,44 @@ test "every bad row is reported, with its line" {
     `7: slot "Hour" isn't in the schedule`,
     "8: program is empty",
   ]
+}
+
+// With so few values, rows often share a title, a producer, a slot or everything.
+type Choice = Int where 0 <= it <= 1
+data Entry { title: Choice, producer: Choice, slot: Choice, in_point: Choice, out_point: Choice }
+
+// The cells for program, producer, slot, in and out.
+fn Entry.cells(self) -> List<Text> {
+  [
+    ["News", "Film, part 2"][@title],
+    ["ann@tv.example", "Ann@tv.example"][@producer],
+    ["hour", "minute"][@slot],
+    ["10:00:00;00", "23:59:00;02"][@in_point],
+    ["10:00:00;00", "11:00:00;00"][@out_point],
+  ]
+}
+
+fn Program.cells(self) -> List<Text> {
+  [@title, "{@producer}", @slot.name, "{@in_point}", "{@out_point}"]
+}
+
+test "each row becomes one program, whatever the order of the columns" (
+  entries: List<Entry?>,
+  seed: Int,
+) {
+  var order: List<Int> = [0, 1, 2, 3, 4], rng = random.new(seed)
+  rng.shuffle(edit order)
+  var text = order.map(index => ["program", "producer", "slot", "in", "out"][index]).join(",")
+  for entry in entries {
+    cells: List<Text> = entry?.cells() else List.filled(5, "")
+    text.add("\n" + order.map(index => "\"{cells[index]}\"").join(","))
+  }
+
+  expect parse(text, two_slots()).map(program => program.cells())
+    == entries.filter_map(entry => entry?.cells())
+}
+
+test "a repeat showing is a program of its own, even if its whole row is the same" {
+  programs = parse_rows("News,ann@tv.example,hour,10:00:00;00,11:00:00;00\n".repeat(300))
+  expect programs.size == 300 and programs.all(program => program == programs[0])
 }

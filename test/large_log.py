@@ -7,6 +7,7 @@ from fractions import Fraction
 
 PROGRAMS = 50_000
 PRODUCERS = 500
+TITLES = 5_000
 
 # A label's frame count is its position in this list.
 LABELS = [
@@ -44,12 +45,16 @@ for n in range(PROGRAMS):
     difference = ("-" if shown < length else "+") + seconds(abs(shown - length))
 
     producer = f"p{rng.randrange(PRODUCERS)}@tv.example"
-    log.append(f"show{n},{producer},slot{n},{in_point},{out_point}")
+    title = f"show{rng.randrange(TITLES)}"
     schedule.append(f"slot{n},{clock(length)},{seconds(tolerance)}")
-    expected.setdefault(producer, []).append(
-        [f"show{n}", result, f"slot{n}", in_point, out_point, LABELS[frames], str(frames)]
-        + [clock(shown), clock(length), difference, seconds(tolerance)]
-    )
+
+    # Some rows are logged twice.
+    for _ in range(2 if rng.randrange(20) == 0 else 1):
+        log.append(f"{title},{producer},slot{n},{in_point},{out_point}")
+        expected.setdefault(producer, []).append(
+            [title, result, f"slot{n}", in_point, out_point, LABELS[frames], str(frames)]
+            + [clock(shown), clock(length), difference, seconds(tolerance)]
+        )
 
 for name, lines in [("log.csv", log), ("schedule.csv", schedule)]:
     with open(name, "w") as file:
@@ -59,7 +64,11 @@ output = subprocess.check_output([os.environ["PROGRAM"], "check", "log.csv", "sc
 found = {}
 for line in output.splitlines():
     if line.startswith("To "):
-        rows = found[line[3:].split(":")[0]] = []
+        producer, summary = line[3:].split(": ")
+        assert producer not in found, f"{producer} has two reports"
+        flagged = sum(row[1] != "ok" for row in expected[producer])
+        assert summary == f"{flagged} of {len(expected[producer])} programs flagged.", line
+        rows = found[producer] = []
     elif line.startswith("show"):
         rows.append(line.split())
 
