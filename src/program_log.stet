@@ -1,13 +1,17 @@
 // The day's log: a CSV file with the columns program, producer, slot, in and out.
 import ./address { Address }
 import ./schedule { Schedule }
-import ./sheet { Row }
+import ./sheet { Row, Sheet }
 import ./timecode { Frames, Label }
 import ./timing { Slot, Verdict }
 
 pub data Program { title: Text, producer: Address, slot: Slot, in_point: Label, out_point: Label }
 
-pub fn Program.frames(self) -> Frames { timecode.frames_between(@in_point, @out_point) }
+pub fn Program.frames(self) -> Frames {
+  claim (@in_point.to_frames() + result) % timecode.frames_per_day == @out_point.to_frames()
+
+  timecode.frames_between(@in_point, @out_point)
+}
 
 pub fn Program.verdict(self) -> Verdict { @slot.verdict(@frames()) }
 
@@ -20,15 +24,43 @@ pub fn Program.is_flagged(self) -> Bool {
 }
 
 pub fn parse(text: Str, slots: Schedule) -> List<Program> {
+  // Each row becomes one program, in the same order.
+  claim if succeeds {
+    result.size == sheet.row_count(text) and are_first_rows(result, text, slots)
+  }
+
+  var log = Sheet.open(text, ["program", "producer", "slot", "in", "out"])
   var programs = List<Program>()
-  sheet.each_row(text, ["program", "producer", "slot", "in", "out"], row => {
-    programs.push(parse_program(row, slots))
-  })
+  while log.next() {
+    invariant log.text == text and log.is_in_place()
+    invariant if log.mistakes.is_empty() {
+      programs.size == log.rows_read and are_first_rows(programs, text, slots)
+    }
+
+    programs.push(parse_program(log.row(), slots)) catch e { log.reject(e) }
+  }
 
   programs
 }
 
+// Each program was read from the row at its own position.
+spec fn are_first_rows(programs: [Program], text: Str, slots: Schedule) -> Bool {
+  every i in 0..programs.size {
+    any row: Row {
+      row.is_at(text, i) and parse_program(row, slots) returns program and program == programs[i]
+    }
+  }
+}
+
 fn parse_program(row: Row, slots: Schedule) -> Program {
+  claim if succeeds {
+    result.title == row.cell("program")
+      and Address.read(row.cell("producer")) == result.producer
+      and slots.find(row.cell("slot")) == result.slot
+      and result.in_point == Label.parse(row.cell("in"))
+      and result.out_point == Label.parse(row.cell("out"))
+  }
+
   title = row.cell("program")
   producer =
     Address.read(row.cell("producer")) else fail row.refuse("producer", "isn't a mail address")

@@ -1,23 +1,60 @@
 // The slot schedule: a CSV file with the columns slot, length and tolerance.
-import ./sheet { Row }
+import ./sheet { Row, Sheet }
 import ./timing { Slot }
 
 pub type Schedule { slots: Map<Text, Slot> }
+  claim every name, slot in @slots { slot.name == name }
 
 pub fn Schedule.parse(text: Str) -> Schedule {
+  // Each row becomes one slot.
+  claim if succeeds {
+    result.slots.size == sheet.row_count(text) and are_first_rows(result.slots, text)
+  }
+
+  var file = Sheet.open(text, ["slot", "length", "tolerance"])
   var slots = Map<Text, Slot>()
-  sheet.each_row(text, ["slot", "length", "tolerance"], row => {
-    slot = parse_slot(row)
-    if slots.has(slot.name) { fail row.refuse("slot", "is already in the schedule") }
-    slots[slot.name] = slot
-  })
+  while file.next() {
+    invariant file.text == text and file.is_in_place()
+    invariant every name, slot in slots { slot.name == name }
+    invariant if file.mistakes.is_empty() {
+      slots.size == file.rows_read and are_first_rows(slots, text)
+    }
+
+    {
+      slot = parse_slot(file.row())
+      if slots.has(slot.name) { fail file.row().refuse("slot", "is already in the schedule") }
+      slots[slot.name] = slot
+    } catch e {
+      file.reject(e)
+    }
+  }
 
   Schedule { slots }
 }
 
-pub fn Schedule.find(self, name: Str) -> Slot? { @slots.get(name) }
+// The slots are those of the file's first rows, each under its own name.
+spec fn are_first_rows(slots: Map<Text, Slot>, text: Str) -> Bool {
+  every i in 0..slots.size {
+    any row: Row {
+      row.is_at(text, i) and parse_slot(row) returns slot and slots.get(slot.name) == slot
+    }
+  }
+}
+
+pub fn Schedule.find(self, name: Str) -> Slot? {
+  claim (result is not none) == @slots.has(name)
+  claim if result is some(slot) { slot.name == name and slot == @slots[name] }
+
+  @slots.get(name)
+}
 
 fn parse_slot(row: Row) -> Slot {
+  claim if succeeds {
+    result.name == row.cell("slot")
+      and timing.parse_clock_time(row.cell("length")) == result.length
+      and timing.parse_seconds(row.cell("tolerance")) == result.tolerance
+  }
+
   name = row.cell("slot")
   length = timing.parse_clock_time(row.cell("length")) else fail row.refuse(
     "length",
