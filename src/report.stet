@@ -54,6 +54,23 @@ table Column | group: Str     | heading: Str | align: unicode.Align {
 }
 
 fn Column.cell(self, program: Program) -> Text {
+  // The real length and the slot's limits, in 1/30000 of a millisecond.
+  spec exact = program.frames() * 1001 * 1000
+  spec longest = (program.slot.length + program.slot.tolerance) * 30_000
+  spec shortest = (program.slot.length - program.slot.tolerance) * 30_000
+
+  // What a producer reads in these cells is true of the program.
+  claim if self is :result {
+    result == if exact > longest { "OVER" } else if exact < shortest { "UNDER" } else { "ok" }
+  }
+
+  claim if self is :real {
+    timing.parse_clock_time(result) is some(ms) and (ms * 30_000 - exact).abs() <= 15_000
+  }
+
+  claim if self is :in_point { Label.parse(result) == program.in_point }
+  claim if self is :out_point { Label.parse(result) == program.out_point }
+
   real = timing.rounded_length(program.frames())
   match self {
     :title => program.title

@@ -28,11 +28,14 @@ pub table LabelError | message: Str {
   skipped_frame      | "names a frame that drop-frame timecode skips"
 }
 
+spec fn is_label(hour: Int, minute: Int, second: Int, frame: Int) -> Bool {
+  is_in_range = 0 <= hour <= 23 and 0 <= minute <= 59 and 0 <= second <= 59 and 0 <= frame <= 29
+  is_skipped = second == 0 and (frame == 0 or frame == 1) and minute % 10 != 0
+  is_in_range and not is_skipped
+}
+
 pub fn Label.new(hour: Int, minute: Int, second: Int, frame: Int) -> Label {
-  spec is_in_range =
-    0 <= hour <= 23 and 0 <= minute <= 59 and 0 <= second <= 59 and 0 <= frame <= 29
-  spec is_skipped = second == 0 and (frame == 0 or frame == 1) and minute % 10 != 0
-  claim succeeds == (is_in_range and not is_skipped)
+  claim succeeds == is_label(hour, minute, second, frame)
   claim if succeeds {
     (result.hour, result.minute, result.second, result.frame) == (hour, minute, second, frame)
   }
@@ -48,6 +51,12 @@ pub fn Label.new(hour: Int, minute: Int, second: Int, frame: Int) -> Label {
 // Reads HH:MM:SS;FF or HH;MM;SS;FF. A colon before the frames marks non-drop timecode, which counts
 // frames differently, so it's refused.
 pub fn Label.parse(text: Str) -> Label {
+  spec fields = (two_digits(text, 0), two_digits(text, 3), two_digits(text, 6), two_digits(text, 9))
+  claim succeeds == (has_label_form(text) and is_label(fields.0, fields.1, fields.2, fields.3))
+  claim if succeeds {
+    (result.hour, result.minute, result.second, result.frame) == fields
+  }
+
   bytes = text.bytes
   if bytes.size != 11 or bytes[2] is not ':' | ';' or bytes[5] != bytes[2] or bytes[8] != ';' {
     fail LabelError.malformed
@@ -56,7 +65,23 @@ pub fn Label.parse(text: Str) -> Label {
   Label.new(field(bytes[0..2]), field(bytes[3..5]), field(bytes[6..8]), field(bytes[9..11]))
 }
 
-fn field(digits: [u8]) -> Int { digits.parse_digits(10) else fail LabelError.malformed }
+fn field(digits: [u8]) -> Int {
+  proved require digits.size == 2
+  claim succeeds == (digits[0].is_digit() and digits[1].is_digit())
+  claim if succeeds { result == two_digits(digits, 0) }
+
+  digits.parse_digits(10) else fail LabelError.malformed
+}
+
+spec fn has_label_form(text: [u8]) -> Bool {
+  text.size == 11
+    and (text[2], text[5], text[8]) is (':', ':', ';') | (';', ';', ';')
+    and every at in 0..11 { at % 3 == 2 or text[at].is_digit() }
+}
+
+spec fn two_digits(text: [u8], at: Int) -> Int {
+  if 0 <= at < text.size - 1 { (Int(text[at]) - '0') * 10 + (Int(text[at + 1]) - '0') } else { 0 }
+}
 
 Label is Shown {
   fn text(self) -> Text {
@@ -98,6 +123,8 @@ pub proof fn conversions_undo_each_other(frames: Frames, label: Label) {
   claim Label.from_frames(frames).to_frames() == frames
   claim Label.from_frames(label.to_frames()) == label
 }
+
+pub proof fn a_label_reads_back(label: Label) { claim Label.parse(label.text()) == label }
 
 // The label that a timecode generator shows next, as (hour, minute, second, frame).
 spec fn next_label(label: Label) -> (Int, Int, Int, Int) {

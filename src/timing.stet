@@ -70,8 +70,51 @@ fn parse_up_to(digits: Str, most: Int) -> Int? {
 
 // Writes H:MM:SS.mmm.
 pub fn format_clock_time(ms: Millis) -> Text {
+  claim parse_clock_time(result) == ms
+
   minutes = ms / 60_000
+  proof clock_time_reads_back(minutes / 60, minutes % 60, ms % 60_000)
   "{minutes / 60}:{(minutes % 60).zero_pad(2)}:{format_seconds(ms % 60_000).pad_start(6, '0')}"
 }
 
-pub fn format_seconds(ms: Millis) -> Text { "{ms / 1000}.{(ms % 1000).zero_pad(3)}" }
+pub fn format_seconds(ms: Millis) -> Text {
+  claim parse_seconds(result) == ms
+
+  "{ms / 1000}.{(ms % 1000).zero_pad(3)}"
+}
+
+proof fn clock_time_reads_back(hour: Int, minute: Int, ms: Millis) {
+  require 0 <= hour <= 24, 0 <= minute < 60, ms < 60_000
+  require (hour * 60 + minute) * 60_000 + ms <= ms_per_day
+  claim parse_clock_time("{hour}:{minute.zero_pad(2)}:{format_seconds(ms).pad_start(6, '0')}")
+    == (hour * 60 + minute) * 60_000 + ms
+
+  number_reads_back(hour, 0)
+  number_reads_back(minute, 2)
+  padded_seconds_read_back(ms)
+  spec hours = "{hour}"
+  spec minutes = minute.zero_pad(2)
+  spec seconds = format_seconds(ms).pad_start(6, '0')
+  prove hours.size <= 2 and decimal(minute).size <= 2 and minutes.size == 2
+  prove not hours.has(':') and not minutes.has(':')
+  parts_join(hours, ':', minutes)
+  parts_join(hours.bytes + [':'] + minutes.bytes, ':', seconds)
+  prove "{hours}:{minutes}:{seconds}".bytes.parts(':')
+    == [hours.bytes, minutes.bytes, seconds.bytes]
+}
+
+proof fn padded_seconds_read_back(ms: Millis) {
+  require ms < 60_000
+
+  spec text = format_seconds(ms).pad_start(6, '0')
+  claim not text.has(':') and text.cut('.').0.size == 2
+  claim parse_seconds(text) == ms
+
+  number_reads_back(ms / 1000, 2)
+  number_reads_back(ms % 1000, 3)
+  prove decimal(ms / 1000).size <= 2 and decimal(ms % 1000).size <= 3
+  prove format_seconds(ms).size == decimal(ms / 1000).size + 4
+  prove every c in format_seconds(ms).bytes { c < 128 }
+  prove format_seconds(ms).char_count() == format_seconds(ms).size
+  prove text.bytes == zero_padded(ms / 1000, 2) + ['.'] + zero_padded(ms % 1000, 3)
+}
