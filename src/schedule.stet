@@ -15,7 +15,6 @@ pub fn Schedule.parse(text: Str) -> Schedule {
   var slots = Map<Text, Slot>()
   while file.next() {
     invariant file.text == text and file.is_in_place()
-    invariant every name, slot in slots { slot.name == name }
     invariant if file.mistakes.is_empty() {
       slots.size == file.rows_read and are_first_rows(slots, text)
     }

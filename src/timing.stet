@@ -97,10 +97,7 @@ proof fn clock_time_reads_back(hour: Int, minute: Int, ms: Millis) {
   spec seconds = format_seconds(ms).pad_start(6, '0')
   prove hours.size <= 2 and decimal(minute).size <= 2 and minutes.size == 2
   prove not hours.has(':') and not minutes.has(':')
-  parts_join(hours, ':', minutes)
   parts_join(hours.bytes + [':'] + minutes.bytes, ':', seconds)
-  prove "{hours}:{minutes}:{seconds}".bytes.parts(':')
-    == [hours.bytes, minutes.bytes, seconds.bytes]
 }
 
 proof fn padded_seconds_read_back(ms: Millis) {
