@@ -36,6 +36,8 @@ test "only one plain address is accepted" {
     "ann",
     "ann@",
     "@tv.example",
+    "zoë@tv.example",
+    "ann@télé.example",
     "ann@tv.example, bob@tv.example",
     "Ann <ann@tv.example>",
     "ann@tv.example\r\nBcc: eve",

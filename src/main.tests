@@ -222,7 +222,11 @@ test "--only mails just those producers, once each" with scenarios {
 test "a mistyped --only stops all of the mail" with scenarios {
   with_example_day(() => {
     since = checkpoint()
-    expect send("--only ann@tv.example --only rob@tv.example") == CommandResult {
+    only = each(
+      "--only ann@tv.example --only rob@tv.example",
+      "--only rob@tv.example --only ann@tv.example",
+    )
+    expect send(only) == CommandResult {
       exit_code: 2,
       stderr: "runtimes: --only rob@tv.example isn't a producer in the log\n",
     }

@@ -33,6 +33,20 @@ test "a refusal is passed on in the relay's words" {
     == :not_sent("the relay answered {answer}")
 }
 
+test "whatever its code, the refusal of a producer or a message leaves the relay usable" {
+  at = each("RCPT", ".")
+  for code in 400..600 {
+    expect outcome_with(at, :answer("{code} no")) == :not_sent("the relay answered {code} no")
+  }
+}
+
+test "a sender whose domain isn't a host name can still greet the relay" {
+  sender = Address.read("desk@tv_desk.example") else panic("that's an address")
+  var server = ScriptedRelay {}
+  expect server.serve(() => local_relay().deliver(sender, sender, "hi\r\n")) == :sent
+  expect server.commands[0] == "EHLO [127.0.0.1]"
+}
+
 fn each_breakdown() -> Reaction { each(:hang_up, :reset, :stall, :answer("what?")) }
 
 test "a relay that breaks down before the envelope is unusable" {
@@ -103,6 +117,17 @@ test "an odd answer to the message is neither a yes nor a no" {
 
 test "a message that was accepted is sent, whatever happens next" {
   expect outcome_with("QUIT", each_breakdown()) == :sent
+}
+
+test "a relay that doesn't say goodbye holds up the next report for only a few seconds" {
+  var server = ScriptedRelay { quirks: [Quirk { at: "QUIT", reaction: :stall }] }
+  elapsed = server.serve(() => {
+    start = Clock.monotonic()
+    _ = deliver_to_ann(local_relay())
+    Clock.monotonic() - start
+  })
+
+  expect elapsed < 6s
 }
 
 test "a relay that turns us away, or isn't there, is unusable" {

@@ -39,6 +39,7 @@ test "a clock time that's badly written is refused" {
     "30:00",
     "0:60:00",
     "0:00:60",
+    "000:30:00",
     "0:5:00",
     "0:00:5",
     ":30:00",
