@@ -24,7 +24,8 @@
 3. A program's real length is its frame count times 1001/30000 seconds. It's rounded, to the nearest
    millisecond, only to be shown.
 4. A program is flagged exactly when its real length falls outside its slot's tolerance.
-5. A producer's report has all of their programs, and nobody else's.
+5. A producer's report has all of their programs, and nobody else's. Each row of the log is one
+   program, even if it repeats another.
 6. Nobody is mailed from a log or a schedule that has a mistake in it.
 7. A run mails nobody twice, and never says that a report was sent unless the relay accepted it. A
    producer whom the relay refuses doesn't keep the others from getting theirs.
@@ -36,8 +37,10 @@
 - Half a millisecond is rounded up. A program that misses its tolerance by less than that is still
   flagged, though its rounded difference equals the tolerance.
 - A slot's length and its tolerance are each at most a day, with at most three decimals.
-- Space around a cell, the case of a heading and blank rows are ignored. Slot names match exactly.
-- An empty cell, a slot that's in the schedule twice and a log with no programs are mistakes.
+- Space around a cell, the case of a heading and blank rows are ignored, even a blank row that's
+  short or above the header. Slot names match exactly.
+- An empty cell, a slot that's in the schedule twice and a log with no programs are mistakes. So is
+  a repeated heading, unless its column isn't used.
 - The log's mistakes are listed once the schedule has none. A row shows only its first mistake, and
   nothing below a line of broken CSV is checked.
 - Addresses are ASCII. Two are the same producer if they differ only in the case of the domain.
@@ -45,6 +48,7 @@
   order.
 - An `--only` address that isn't in the log stops the run before anything is mailed.
 - If the relay can't be reached, secured or signed in to, the remaining reports aren't tried.
-- The relay has a minute to answer a command, and ten to confirm a message. One that it neither
-  accepts nor refuses is reported as "may or may not have been sent".
+- The relay has a minute to answer a command, and ten to confirm a message, even if its answer comes
+  in pieces. It has five seconds to say goodbye. A message that it neither accepts nor refuses is
+  reported as "may or may not have been sent".
 - It never falls back from TLS to plain text, and never sends a password without TLS.

@@ -57,28 +57,50 @@ NOTES.md has the open questions and the smaller rules.
 
 ## What's proved, and what's only tested
 
-Proved, for every input:
+Proved for every input, of the files:
 
-- An hour, minute, second and frame are accepted as a label exactly when they're in range and don't
-  name a skipped frame.
+- If a log is accepted, each row that isn't blank became one program, in the same order, with that
+  row's title, producer, slot and points. Each row of an accepted schedule became one slot, and a
+  program gets the slot that it names. So a file with a refused row is refused as a whole. That a
+  good file is accepted, and how mistakes are worded, are only tested.
+- A cell is accepted as a label exactly when it's written as one, is in range and doesn't name a
+  skipped frame, and it's read as the digits say. Reading addresses, slot lengths and tolerances is
+  only tested, except that a time in the report's own format reads back the same.
+
+Of the lengths and the reports:
+
 - A frame count converts to a label and back to the same count. 00:00:00;00 is frame 0, and each
   label counts one more than the one before it.
 - A program's frame count leads from its in point to its out point, even across midnight.
-- The milliseconds worked out for display are the nearest to frames × 1001/30000 seconds.
-- A program is over, or under, exactly when that exact length is outside its slot's tolerance on
-  that side.
-- Grouping gives each producer one report, with all of their programs and nobody else's.
-- A file with a refused row is refused as a whole, and nothing is mailed unless both files were
-  accepted. `check` never uses the network.
+- A program is flagged, and its result says OVER or UNDER, exactly when frames × 1001/30000 seconds
+  is outside its slot's tolerance on that side.
+- Its cell for true elapsed time reads back as that length, to the nearest millisecond, and those
+  for its points read back as its labels. The other cells, the headings, the count of flagged
+  programs and putting the cells into the text and HTML tables are only tested.
 
-Only tested:
+Of the mail:
 
-- Reading labels, times and addresses from the files, finding each program's slot, and writing the
-  figures and flags into the report. 50,000 random programs on the edges of their tolerances are
-  compared with an independent model.
-- Sending: that each report goes to its own producer, at most once in a run, that it's only called
-  sent if the relay accepted it, and that one refusal doesn't stop the rest. This is tried against a
-  scripted server that refuses, stalls and hangs up, and against a real one with TLS and a password.
+- Nothing is mailed unless both files were accepted, and `check` never uses the network.
+- A run mails nobody twice, and nobody whom `--only` leaves out.
+- Each message is written from its recipient's report, which has all of their programs and nobody
+  else's. Turning that report into a message is only tested.
+- `send` only names a producer on standard output once the relay has accepted their report, and only
+  exits with 0 if it accepted one for everyone who was meant to get one.
+- A delivery only counts as not sent if the message was never finished, or the relay answered it
+  with an error. The words for that, and for an unconfirmed one, are only tested.
+- Every producer is tried unless the relay was found unusable. That refusing a producer doesn't
+  count as that is only tested, with every error code.
+- The password is only given after a TLS handshake has succeeded, and so is a message, unless the
+  operator chose `plain`.
+
+The proofs about mail stop at the SMTP client: they cover what it's given, and what's made of its
+answers. Carrying its bytes to and from the relay, and the time limits, are only tested, against a
+scripted server that refuses, dawdles, stalls and hangs up, and a real one with TLS and a password.
+
+The command line, opening the files and the other exit codes are only tested too. So is the whole
+path from the files to the printed reports: over 50,000 random programs on the edges of their
+tolerances, some of them repeats, are compared with an independent model. It isn't proved that the
+program never panics.
 
 Checked at run time: it reads only the files, and connects only to the relay, that its command line
 names.
