@@ -62,7 +62,8 @@ Proved for every input, of the files:
 - If a log is accepted, each row that isn't blank became one program, in the same order, with that
   row's title, producer, slot and points. Each row of an accepted schedule became one slot, and a
   program gets the slot that it names. So a file with a refused row is refused as a whole. That a
-  good file is accepted, and how mistakes are worded, are only tested.
+  good file is accepted, how a heading's case and spaces are ignored, and how mistakes are worded,
+  are only tested.
 - A cell is accepted as a label exactly when it's written as one, is in range and doesn't name a
   skipped frame, and it's read as the digits say. Reading addresses, slot lengths and tolerances is
   only tested, except that a time in the report's own format reads back the same.
