@@ -125,6 +125,27 @@ test "one skipped label stops all of the mail" with scenarios {
   })
 }
 
+test "ditto marks that would hide a program stop all of the mail" with scenarios {
+  with_example_day(() => {
+    since = checkpoint()
+    write_file(
+      "log",
+      """
+        program,producer,slot,in,out,note
+        Evening News,ann@tv.example,18:00,18:00:00;00,18:29:30;00,live
+        Late Review,ann@tv.example,23:30,23:30:00;00,00:14:31;10,"
+        Garden Hour,bob@tv.example,18:30,18:30:00;00,18:58:12;15,"
+        """,
+    )
+    expect send() == CommandResult {
+      exit_code: 1,
+      stderr: "runtimes: log:3: a quote runs on to a later line, and seems to hide a row\n",
+    }
+
+    expect since.outgoing_calls("MAIL").is_empty()
+  })
+}
+
 test "reports that weren't sent are named, and exit with 3" with scenarios {
   with_example_day(() => {
     set_peer("smtp", :down)
