@@ -41,6 +41,8 @@
   short or above the header. Slot names match exactly.
 - An empty cell, a slot that's in the schedule twice and a log with no programs are mistakes. So is
   a repeated heading, unless its column isn't used.
+- A quoted cell may have line breaks. But if its row's cells also hold as many commas as it takes to
+  separate a row, that's a mistake, since it's how two stray quotes hide the rows between them.
 - The log's mistakes are listed once the schedule has none. A row shows only its first mistake, and
   nothing below a line of broken CSV is checked.
 - Addresses are ASCII. Two are the same producer if they differ only in the case of the domain.

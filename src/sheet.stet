@@ -72,15 +72,17 @@ pub fn Sheet.next(edit self) -> Bool {
   // The end is only reached after every row, and if none of them was bad.
   claim if succeeds and not result { old @rows_read == row_count(@text) and @mistakes.is_empty() }
 
-  has_row = next_filled_row(edit @reader) catch e { fail @stop_at(e) }
+  has_row = next_filled_row(edit @reader) catch e { fail @stop_at(broken_csv(e)) }
   if not has_row {
     if not @mistakes.is_empty() { fail Mistakes { all: @mistakes } }
     return false
   }
 
   if @reader.row.size != @names.size {
-    fail @stop_at(csv.ParseError { line: @reader.line, kind: :wrong_cell_count })
+    fail @stop_at(broken_csv(csv.ParseError { line: @reader.line, kind: :wrong_cell_count }))
   }
+
+  if may_hide_a_row(@reader.row) { fail @stop_at(runaway_quote(@reader.line)) }
 
   @rows_read += 1
   true
@@ -93,12 +95,21 @@ pub fn Sheet.reject(edit self, bad: BadRow) {
   @mistakes.push(Mistake { line: @reader.line, message: bad.message })
 }
 
-fn Sheet.stop_at(self, failure: csv.ParseError) -> Mistakes {
-  Mistakes { all: @mistakes + [broken_csv(failure)] }
-}
+fn Sheet.stop_at(self, mistake: Mistake) -> Mistakes { Mistakes { all: @mistakes + [mistake] } }
 
 fn broken_csv(failure: csv.ParseError) -> Mistake {
   Mistake { line: failure.line, message: "{failure.kind.message()}" }
+}
+
+// Two stray quotes, such as ditto marks, are valid CSV: they make one cell of all that's between
+// them. Where that has joined two rows into one, its cells hold a row's worth of commas, which a
+// cell that's only wrapped seldom does.
+fn may_hide_a_row(cells: [Text]) -> Bool {
+  cells.any(cell => cell.has('\n')) and cells.sum(cell => cell.count(",")) >= cells.size - 1
+}
+
+fn runaway_quote(line: Int) -> Mistake {
+  Mistake { line, message: "a quote runs on to a later line, and seems to hide a row" }
 }
 
 // Returns the names of the file's columns, which have each of `columns` once.
@@ -125,6 +136,7 @@ fn read_header(edit reader: csv.Reader, columns: [Str]) -> List<Text> {
     fail Mistakes { all }
   }
 
+  if may_hide_a_row(reader.row) { fail Mistakes { all: [runaway_quote(reader.line)] } }
   names
 }
 
