@@ -214,6 +214,22 @@ test "a run that's still going has already said who was mailed" with scenarios {
   })
 }
 
+test "Ctrl-C while the relay has a report says that it may have been sent" with scenarios {
+  with_example_day(() => {
+    set_peer("smtp", :slow(30s))
+    process = start_command(send_arguments())
+    wait(45s)
+    process.signal(:int)
+    expect process.wait_for_exit(1s) == 130
+    expect process.stdout() == "ann@tv.example: sent, 1 of 2 programs flagged\n"
+    expect process.stderr() == """
+      runtimes: bob@tv.example: may or may not have been sent: the run was interrupted
+      runtimes: cy@tv.example: not sent: the run was interrupted
+
+      """
+  })
+}
+
 test "without --security, a relay whose certificate isn't trusted gets no mail" with scenarios {
   with_example_day(() => {
     since = checkpoint()
