@@ -5,6 +5,7 @@ import server/scenarios {
 }
 import fake_net
 import system { FakeLog, FakeStdout }
+import unix
 import ./samples
 import ./scripted_relay { ScriptedRelay, Treatment, local_relay }
 
@@ -227,6 +228,43 @@ test "Ctrl-C while the relay has a report says that it may have been sent" with 
       runtimes: cy@tv.example: not sent: the run was interrupted
 
       """
+  })
+}
+
+test "whenever a run is told to stop, each producer gets one line, and it's true" with scenarios {
+  signal = each(unix.SignalKind.int, unix.SignalKind.term, unix.SignalKind.hup)
+
+  // The relay takes a second to confirm each report, and the rest of a session a few milliseconds.
+  moment = each(0s, 1s, 2s) + Duration.from_ms(each(1..20))
+  with_example_day(() => {
+    since = checkpoint()
+    set_peer("smtp", :slow(1s), optional: true)
+    process = start_command(send_arguments())
+    wait(moment)
+    process.signal(signal)
+    expect process.wait_for_exit(1s) == 128 + signal.number
+    wait(2s)
+
+    told = process.stdout() + process.stderr().replace("runtimes: ", "")
+    if told.is_empty() {
+      // It was still reading the files.
+      expect moment < 1s and since.outgoing_calls("MAIL").is_empty()
+      return
+    }
+
+    expect told.lines().size == 3
+    for own in samples.reports() {
+      copies = since.outgoing_calls("MAIL {own.producer}").size
+      [line] = told.lines().filter(line => line.starts_with("{own.producer}: "))
+        else panic("there isn't just one")
+      if line.contains(": not sent: ") {
+        expect copies == 0
+      } else if line.contains(": sent, ") {
+        expect copies == 1
+      } else {
+        expect line.contains(": may or may not have been sent: ") and copies <= 1
+      }
+    }
   })
 }
 
