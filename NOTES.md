@@ -53,4 +53,7 @@
 - The relay has a minute to answer a command, and ten to confirm a message, even if its answer comes
   in pieces. It has five seconds to say goodbye. A message that it neither accepts nor refuses is
   reported as "may or may not have been sent".
+- Ctrl-C, SIGTERM, SIGHUP or a closed output pipe stops the sending at once. The reports that are
+  left are named as not sent, one that the relay already has as "may or may not have been sent", and
+  the run then ends by that signal.
 - It never falls back from TLS to plain text, and never sends a password without TLS.

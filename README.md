@@ -27,8 +27,9 @@ To mail them, name your relay and the desk's address. This is for an unencrypted
 - `--user NAME` signs in, with the password in the variable `SMTP_PASSWORD`.
 - `--only ADDRESS`, which can be repeated, mails just those producers.
 
-It prints a line for each producer, saying whether their report was sent. It doesn't retry or
-remember earlier runs, so use `--only` to send again to those who were missed.
+It prints a line for each producer, saying whether their report was sent, even if you stop it with
+Ctrl-C. It doesn't retry or remember earlier runs, so use `--only` to send again to those who were
+missed.
 
 If you move the program, keep the TLS helper that's built beside it in the same folder.
 
@@ -89,8 +90,8 @@ Of the mail:
   exits with 0 if it accepted one for everyone who was meant to get one.
 - A delivery only counts as not sent if the message was never finished, or the relay answered it
   with an error. The words for that, and for an unconfirmed one, are only tested.
-- Every producer is tried unless the relay was found unusable. That refusing a producer doesn't
-  count as that is only tested, with every error code.
+- Every producer is tried unless the relay was found unusable, as it is once the run is interrupted.
+  That refusing a producer doesn't count as that is only tested, with every error code.
 - The password is only given after a TLS handshake has succeeded, and so is a message, unless the
   operator chose `plain`.
 

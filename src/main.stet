@@ -1,6 +1,7 @@
 import cli
 import io
 import settings
+import sockets
 import system
 import ./address { Address }
 import ./mailing
@@ -94,6 +95,10 @@ fn print_reports(reports: [Report]) {
 }
 
 fn choose_reports(reports: [Report], only: [Address]) -> List<Report> {
+  claim if succeeds {
+    every own in result { reports.has(own) }
+  }
+
   for producer in only {
     if not reports.any(own => own.producer == producer) {
       fail Stop {
@@ -176,7 +181,12 @@ fn run(command: Command) -> u8 {
     }
     :send(log_file, schedule_file, options) => {
       reports = choose_reports(read_reports(log_file, schedule_file), options.only)
-      send_reports(reports, options)
+
+      // A signal cancels the sending, which then says what became of each report before it ends.
+      (exit_code, received) =
+        sockets.until_signal([:int, :term, :hup], 5s, () => send_reports(reports, options))
+      if received is some(signal) { Signals.exit_with_signal(signal) }
+      exit_code
     }
   }
 }

@@ -48,7 +48,9 @@ pub fn Relay.deliver(self, sender: Address, recipient: Address, message: Str) ->
   }
 
   var client = @new_client(sender, recipient)
-  @converse(edit client, message) catch e { broken_off(client, "{e}") }
+  @converse(edit client, message) catch e {
+    broken_off(client, if tasks.is_canceled() { "the run was interrupted" } else { "{e}" })
+  }
 }
 
 fn Relay.new_client(self, sender: Address, recipient: Address) -> smtp.Client {
