@@ -40,6 +40,24 @@ test "whatever its code, the refusal of a producer or a message leaves the relay
   }
 }
 
+fn offer_of_pipelining() -> Quirk {
+  Quirk { at: "EHLO", reaction: :answer("250-hello\r\n250 PIPELINING") }
+}
+
+test "a relay that wants a sign-in, and then hangs up, is still heard" {
+  var server = ScriptedRelay {
+    quirks: [
+      offer_of_pipelining(),
+      Quirk { at: "MAIL", reaction: :answer("530 sign in first") },
+      Quirk { at: "RCPT", reaction: :stall },
+      Quirk { at: "DATA", reaction: :hang_up },
+    ],
+  }
+
+  expect server.serve(() => deliver_to_ann(local_relay()))
+    == :not_sent("the relay answered 530 sign in first")
+}
+
 test "a sender whose domain isn't a host name can still greet the relay" {
   sender = Address.read("desk@tv_desk.example") else panic("that's an address")
   var server = ScriptedRelay {}
@@ -89,7 +107,7 @@ test "each answer has its own time, however long the earlier ones took" {
 test "commands that are sent together have a minute each" {
   var server = ScriptedRelay {
     quirks: [
-      Quirk { at: "EHLO", reaction: :answer("250-hello\r\n250 PIPELINING") },
+      offer_of_pipelining(),
       Quirk { at: "MAIL", reaction: :delay(59s) },
       Quirk { at: "RCPT", reaction: :delay(118s) },
       Quirk { at: "DATA", reaction: :delay(177s) },
