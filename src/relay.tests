@@ -58,6 +58,34 @@ test "a relay that wants a sign-in, and then hangs up, is still heard" {
     == :not_sent("the relay answered 530 sign in first")
 }
 
+test "the reason is the relay's first refusal, whatever it does with the commands sent with it" {
+  answer = each("550 no", "451 later")
+  is_sender_refused = each(false, true)
+  var server = ScriptedRelay {
+    quirks: [
+      offer_of_pipelining(),
+      Quirk { at: if is_sender_refused { "MAIL" } else { "RCPT" }, reaction: :answer(answer) },
+      Quirk { at: "RCPT", reaction: each(:answer("503 no sender"), :stall) },
+      Quirk { at: "DATA", reaction: each(:answer("554 no recipients"), :hang_up, :stall) },
+    ],
+  }
+
+  expect server.serve(() => deliver_to_ann(local_relay()))
+    == :not_sent("the relay answered {answer}")
+}
+
+test "a refused producer's reason outlasts a garbled answer after it" {
+  var server = ScriptedRelay {
+    quirks: [
+      offer_of_pipelining(),
+      Quirk { at: "RCPT", reaction: :answer("550 no") },
+      Quirk { at: "DATA", reaction: :answer("what?") },
+    ],
+  }
+
+  expect server.serve(() => deliver_to_ann(local_relay())) == :not_sent("the relay answered 550 no")
+}
+
 test "a sender whose domain isn't a host name can still greet the relay" {
   sender = Address.read("desk@tv_desk.example") else panic("that's an address")
   var server = ScriptedRelay {}
