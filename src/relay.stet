@@ -170,7 +170,7 @@ fn quit(connection: net.Conn, edit out: List<u8>) {
 }
 
 fn failed(client: smtp.Client, failure: smtp.Failure) -> Outcome {
-  answer = "the relay answered {client.code} {client.last_reply_text}"
+  answer = describe_answer(client.code, client.last_reply_text)
   match failure {
     // The answer's text is left out here, because it may repeat the password.
     :refused if client.stage() is :sign_in =>
@@ -185,9 +185,18 @@ fn failed(client: smtp.Client, failure: smtp.Failure) -> Outcome {
   }
 }
 
+fn describe_answer(code: Int, text: Str) -> Text { "the relay answered {code} {text}" }
+
 // The outcome of a session that ended without a clear yes or no.
 fn broken_off(client: smtp.Client, take reason: Text) -> Outcome {
-  if client.stage() is :end_of_data { :unconfirmed(reason) } else { undelivered(client, reason) }
+  if client.stage() is :end_of_data { return :unconfirmed(reason) }
+  undelivered(client, pending_refusal(client) else reason)
+}
+
+// The client holds back a refusal until the commands that were sent with it have been answered.
+fn pending_refusal(client: smtp.Client) -> Text? {
+  if client.is_sender_refused() { return describe_answer(client.code, client.last_reply_text) }
+  client.refusals.first().map(refusal => describe_answer(refusal.raw_code, refusal.text))
 }
 
 fn undelivered(client: smtp.Client, take reason: Text) -> Outcome {
