@@ -65,3 +65,8 @@ test "nothing below a row with too many cells, or a stray quote, is checked" {
   )
   expect mistakes_in("slot,length,tolerance\n{row}\nB,,\n") == ["2: {message}"]
 }
+
+test "a cell is empty if it has only what a blank row may have" {
+  blank = each("\u{a0}", "\u{200b}", " \u{feff} ", "\u{2060}")
+  expect mistakes_in("slot,length,tolerance\n{blank},,\n{blank},0:30:00,2") == ["3: slot is empty"]
+}
