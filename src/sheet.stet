@@ -20,7 +20,7 @@ pub fn Row.cell(self, column: Str) -> Text {
   }
 
   text = @trimmed(column)
-  if text.is_empty() { fail BadRow { message: "{column} is empty" } }
+  if text.is_blank() { fail BadRow { message: "{column} is empty" } }
   text
 }
 
