@@ -43,7 +43,8 @@ const exit_cannot_start: u8 = 2
 const exit_not_all_sent: u8 = 3
 
 // Ends the run before anything is mailed.
-data Stop { exit_code: u8, messages: List<Text> }
+type Stop { exit_code: u8, messages: List<Text> }
+  claim @exit_code != 0
 
 // These rules hold for the whole program, which has no other way to the network.
 claim never uses network except [Relay.deliver]
@@ -133,11 +134,6 @@ fn send_reports(reports: [Report], options: SendOptions) -> u8 {
       or every own in reports { Relay.deliver(recipient: own.producer) called }
   }
 
-  // Only a report that the relay accepted is printed as sent.
-  claim before Console.print(line) {
-    last Relay.deliver(_, _, to, _) returned :sent and line.starts_with("{to}: ")
-  }
-
   claim if succeeds {
     (result == 0) == every own in reports { Relay.deliver(recipient: own.producer) returned :sent }
   }
@@ -161,6 +157,12 @@ fn run(command: Command) -> u8 {
   claim if command is :check(_, _) { Relay.deliver never called }
   claim before Relay.deliver(_, _, to, _) {
     command is :send(_, _, options) and options.includes(to)
+  }
+
+  // `send` prints nothing but the lines for reports that the relay accepted.
+  claim before Console.print(line) {
+    command is :check(_, _)
+      or (last Relay.deliver(_, _, to, _) returned :sent and line.starts_with("{to}: "))
   }
 
   // If `send` exits with 0, the relay accepted a report for everyone who was meant to get one.
@@ -195,6 +197,8 @@ fn run(command: Command) -> u8 {
 fn complain(message: Str) { Log.line("runtimes: {system.unquoted_line(message)}") }
 
 fn main() -> u8 {
+  claim if result == 0 and run called { run returned 0 }
+
   command = cli.read<Command>("runtimes") catch e { return cli.report(e) }
   run(command) catch stop {
     for message in stop.messages { complain(message) }
