@@ -6,14 +6,23 @@
   after the program, so the frame count is out minus in. If the desk logs the last frame shown,
   every length here is one frame (33 ms) short.
 - **What does an out point before the in point mean?** Taken as a program that crosses midnight. So
-  swapped points aren't refused, but show as nearly 24 hours, and equal points are a length of zero.
+  swapped points aren't refused: an hour's program is mailed as 23 hours long, and OVER. Equal
+  points are a length of zero. A longest believable length, such as 12 hours, would catch a swap.
 - **Is a slot's length clock time or a label?** Taken as clock time. The tolerance applies on both
   sides, and a length that's exactly on its edge isn't flagged.
 - **Does a rejected label stop only its program, or the run?** Taken as the run. Nothing is mailed
   until both files are right, so the operator can mend them and run again without mailing anyone
   twice.
 - **May two programs name one slot?** Taken as yes. Each is checked against the whole slot, and
-  their lengths aren't added up. A slot that no program names is ignored.
+  their lengths aren't added up. So two half-hour parts of an hour's slot are both UNDER, and two
+  whole hours in it are both ok. A slot that no program names is ignored, so nothing notices a log
+  that has lost its last rows.
+- **Are `Ann@tv.example` and `ann@tv.example` one producer?** Taken as no, since only her mail
+  server knows. Most servers say yes, and she then gets two reports, each with some of her programs,
+  while `--only` sends just the one that's spelled its way. They could be merged, or refused as a
+  mistake.
+- **Should a busy relay be tried again?** Taken as no. One that turns away a single connection, even
+  with "try later", ends the sending, and the operator sends the rest with `--only`.
 
 ## Rules that must always hold
 
@@ -27,8 +36,8 @@
 5. A producer's report has all of their programs, and nobody else's. Each row of the log is one
    program, even if it repeats another.
 6. Nobody is mailed from a log or a schedule that has a mistake in it.
-7. A run mails nobody twice, and never says that a report was sent unless the relay accepted it. A
-   producer whom the relay refuses doesn't keep the others from getting theirs.
+7. A run mails no address twice, and never says that a report was sent unless the relay accepted it.
+   A producer whom the relay refuses doesn't keep the others from getting theirs.
 
 ## Other rules
 
@@ -47,7 +56,7 @@
   nothing below a line of broken CSV is checked.
 - Addresses are ASCII. Two are the same producer if they differ only in the case of the domain.
 - Every producer gets a report, flagged or not, as plain text and HTML. Its rows are in the log's
-  order.
+  order. In plain text, a line break or a tab in a title shows as U+FFFD.
 - An `--only` address that isn't in the log stops the run before anything is mailed.
 - If the relay can't be reached, secured or signed in to, the remaining reports aren't tried.
 - The relay has a minute to answer a command, and ten to confirm a message, even if its answer comes

@@ -39,6 +39,7 @@ If you move the program, keep the TLS helper that's built beside it in the same 
 | 1 | The log or the schedule has mistakes, which are listed by line. Nothing was mailed. |
 | 2 | An option is wrong, or a file can't be read. Nothing was mailed. |
 | 3 | Some reports weren't sent, or the relay didn't confirm them. |
+| 101 | Standard output couldn't be written, or the program hit a bug. Reports may have been mailed. |
 
 ## The files
 
@@ -64,7 +65,7 @@ Proved for every input, of the files:
   row's title, producer, slot and points. Each row of an accepted schedule became one slot, and a
   program gets the slot that it names. So a file with a refused row is refused as a whole. That a
   good file is accepted, how a heading's case and spaces are ignored, and how mistakes are worded,
-  are only tested.
+  are only tested. So is catching stray quotes that join several lines into one row.
 - A cell is accepted as a label exactly when it's written as one, is in range and doesn't name a
   skipped frame, and it's read as the digits say. Reading addresses, slot lengths and tolerances is
   only tested, except that a time in the report's own format reads back the same.
@@ -83,7 +84,8 @@ Of the lengths and the reports:
 Of the mail:
 
 - Nothing is mailed unless both files were accepted, and `check` never uses the network.
-- A run mails nobody twice, and nobody whom `--only` leaves out.
+- A run mails no address twice, and none that `--only` leaves out. Here `Ann@tv.example` and
+  `ann@tv.example` are two addresses.
 - Each message is written from its recipient's report, which has all of their programs and nobody
   else's. Turning that report into a message is only tested.
 - `send` only names a producer on standard output once the relay has accepted their report, and only
@@ -99,10 +101,10 @@ The proofs about mail stop at the SMTP client: they cover what it's given, and w
 answers. Carrying its bytes to and from the relay, and the time limits, are only tested, against a
 scripted server that refuses, dawdles, stalls and hangs up, and a real one with TLS and a password.
 
-The command line, opening the files and the other exit codes are only tested too. So is the whole
-path from the files to the printed reports: over 50,000 random programs on the edges of their
-tolerances, some of them repeats, are compared with an independent model. It isn't proved that the
-program never panics.
+The command line, opening the files, stopping at a signal and the other exit codes are only tested
+too. So is the whole path from the files to the printed reports: over 50,000 random programs on the
+edges of their tolerances, some of them repeats, are compared with an independent model. It isn't
+proved that the program never panics.
 
 Checked at run time: it reads only the files, and connects only to the relay, that its command line
 names.
