@@ -32,6 +32,7 @@ pub fn parse(text: Str, slots: Schedule) -> List<Program> {
   var log = Sheet.open(text, ["program", "producer", "slot", "in", "out"])
   var programs = List<Program>()
   while log.next() {
+    // The reader stays in step with the rows of `text`, as `next` requires.
     invariant log.text == text and log.is_in_place()
     invariant if log.mistakes.is_empty() {
       programs.size == log.rows_read and are_first_rows(programs, text, slots)
