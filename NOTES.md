@@ -2,27 +2,14 @@
 
 ## Open questions about the spec
 
-- **Is the out point part of the program?** Taken as no. As in an edit list, it's the first frame
-  after the program, so the frame count is out minus in. If the desk logs the last frame shown,
-  every length here is one frame (33 ms) short.
 - **What does an out point before the in point mean?** Taken as a program that crosses midnight. So
-  swapped points aren't refused: an hour's program is mailed as 23 hours long, and OVER. Equal
-  points are a length of zero. A longest believable length, such as 12 hours, would catch a swap.
-- **Is a slot's length clock time or a label?** Taken as clock time. The tolerance applies on both
-  sides, and a length that's exactly on its edge isn't flagged.
-- **Does a rejected label stop only its program, or the run?** Taken as the run. Nothing is mailed
-  until both files are right, so the operator can mend them and run again without mailing anyone
-  twice.
-- **May two programs name one slot?** Taken as yes. Each is checked against the whole slot, and
-  their lengths aren't added up. So two half-hour parts of an hour's slot are both UNDER, and two
-  whole hours in it are both ok. A slot that no program names is ignored, so nothing notices a log
-  that has lost its last rows.
+  swapped points aren't refused: an hour's program is mailed as 23 hours long, and OVER.
+- **Should a slot that no program names be noticed?** It's ignored, so nothing notices a log that
+  has lost its last rows.
 - **Are `Ann@tv.example` and `ann@tv.example` one producer?** Taken as no, since only her mail
   server knows. Most servers say yes, and she then gets two reports, each with some of her programs,
   while `--only` sends just the one that's spelled its way. They could be merged, or refused as a
   mistake.
-- **Should a busy relay be tried again?** Taken as no. One that turns away a single connection, even
-  with "try later", ends the sending, and the operator sends the rest with `--only`.
 
 ## Rules that must always hold
 
@@ -43,6 +30,11 @@
 
 - A label may also be written `HH;MM;SS;FF`. One with a colon before the frames is refused, since
   that marks non-drop timecode. Hours go up to 23.
+- The out point is the first frame after the program, so the frame count is out minus in. Equal
+  points are a length of zero.
+- A slot's length is clock time, and not a label. The tolerance applies on both sides, and a length
+  that's exactly on its edge fits.
+- Two rows may name one slot. Each is checked against the whole of it, and they aren't added up.
 - Half a millisecond is rounded up. A program that misses its tolerance by less than that is still
   flagged, though its rounded difference equals the tolerance.
 - A slot's length and its tolerance are each at most a day, with at most three decimals.
@@ -52,13 +44,16 @@
   a repeated heading, unless its column isn't used.
 - A quoted cell may have line breaks. But if its row's cells also hold as many commas as it takes to
   separate a row, that's a mistake, since it's how two stray quotes hide the rows between them.
+- One mistake stops all of the mail, so the operator can mend it and run again without mailing
+  anyone twice.
 - The log's mistakes are listed once the schedule has none. A row shows only its first mistake, and
   nothing below a line of broken CSV is checked.
 - Addresses are ASCII. Two are the same producer if they differ only in the case of the domain.
 - Every producer gets a report, flagged or not, as plain text and HTML. Its rows are in the log's
   order. In plain text, a line break or a tab in a title shows as U+FFFD.
 - An `--only` address that isn't in the log stops the run before anything is mailed.
-- If the relay can't be reached, secured or signed in to, the remaining reports aren't tried.
+- If the relay can't be reached, secured or signed in to, the remaining reports aren't tried. Nor is
+  a busy one tried again: a single "try later" at connection ends the sending.
 - The relay has a minute to answer a command, and ten to confirm a message, even if its answer comes
   in pieces. It has five seconds to say goodbye. A message that it neither accepts nor refuses is
   reported as "may or may not have been sent".
