@@ -294,6 +294,47 @@ test "--only mails just those producers, once each" with scenarios {
   })
 }
 
+test "a producer whose address is cased in two ways gets one whole report" with scenarios {
+  only = each(
+    "",
+    "--only Ann@tv.example",
+    "--only ANN@tv.example",
+    "--only ann@tv.example --only Ann@TV.example",
+  )
+  with_example_day(() => {
+    since = checkpoint()
+    write_file(
+      "log",
+      samples.log_csv
+        .replace("News,ann@tv", "News,Ann@TV")
+        .replace("bob@", "ann+garden@")
+        .replace("cy@", "a.nn@"),
+    )
+    others = """
+      ann+garden@tv.example: sent, 1 of 1 program flagged
+      a.nn@tv.example: sent, 0 of 1 program flagged
+
+      """
+    expect send(only) == CommandResult {
+      stdout: "Ann@tv.example: sent, 1 of 2 programs flagged\n{if only == "" { others } else { "" }}",
+    }
+
+    mails = since.outgoing_calls("MAIL")
+    expect mails.size == if only == "" { 3 } else { 1 }
+    expect mails[0].header("to") == "Ann@tv.example"
+    expect mails[0].body.replace("\r\n", "\n").contains(samples.reports()[0].plain_text().trim())
+  })
+}
+
+test "--from keeps its case, except in the domain" with scenarios {
+  with_example_day(() => {
+    since = checkpoint()
+    expect run_command(send_arguments().replace("desk@tv", "Desk@TV")).exit_code == 0
+    expect since.outgoing_calls("MAIL").map(mail => mail.header("from"))
+      == List.filled(3, "Desk@tv.example")
+  })
+}
+
 test "a mistyped --only stops all of the mail" with scenarios {
   with_example_day(() => {
     since = checkpoint()
