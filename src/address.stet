@@ -20,6 +20,13 @@ pub Address is FromText {
   }
 }
 
+// Addresses are one person's if they differ only in letter case, anywhere.
+pub spec fn Address.is_same_person(self, other: Address) -> Bool {
+  @spelling.size == other.spelling.size and every i in 0..@spelling.size {
+    @spelling.bytes[i].lower_ascii() == other.spelling.bytes[i].lower_ascii()
+  }
+}
+
 pub fn Address.domain(self) -> Str {
   @spelling.cut_last('@').1 else panic("`read` checked the address")
 }

@@ -35,7 +35,7 @@ SendOptions is cli.Cli {
 }
 
 spec fn SendOptions.includes(self, producer: Address) -> Bool {
-  @only.is_empty() or @only.has(producer)
+  @only.is_empty() or any chosen in @only { chosen.is_same_person(producer) }
 }
 
 const exit_mistakes: u8 = 1
@@ -54,7 +54,13 @@ claim before Relay.deliver(_, _, _, _) {
   Schedule.parse returned _ and program_log.parse returned _
 }
 
-claim before Relay.deliver(_, _, to, _) { not Relay.deliver(recipient: to) called }
+claim before Relay.deliver(_, _, to, _) { is_untried(to) }
+
+spec fn is_untried(producer: Address) -> Bool {
+  every spelling: Address {
+    if spelling.is_same_person(producer) { not Relay.deliver(recipient: spelling) called }
+  }
+}
 
 // Each message is written from its recipient's report, which has all of their programs in the log,
 // and nobody else's.
@@ -63,9 +69,7 @@ claim before Relay.deliver(_, _, to, message) {
 }
 
 claim before mailing.write_message(_, own) {
-  any program_log.parse(_, _) returned programs {
-    own.programs == programs.filter(program => program.producer == own.producer)
-  }
+  any program_log.parse(_, _) returned programs { own.is_whole(programs) }
 }
 
 fn read_text(file: cli.File) -> Text {
@@ -126,7 +130,7 @@ fn send_reports(reports: [Report], options: SendOptions) -> u8 {
   proved require report.is_one_each(reports)
 
   // The proof of the same rule for the whole program needs this.
-  claim before Relay.deliver(_, _, to, _) { not Relay.deliver(recipient: to) called }
+  claim before Relay.deliver(_, _, to, _) { is_untried(to) }
 
   // Everyone is tried, whoever is refused, unless the relay itself can't be used.
   claim if succeeds {
@@ -170,7 +174,7 @@ fn run(command: Command) -> u8 {
     any program_log.parse(_, _) returned programs {
       every program in programs {
         if options.includes(program.producer) {
-          Relay.deliver(recipient: program.producer) returned :sent
+          any Relay.deliver(_, _, to, _) returned :sent { to.is_same_person(program.producer) }
         }
       }
     }

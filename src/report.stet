@@ -10,12 +10,10 @@ pub data Report { producer: Address, programs: List<Program> }
 
 // The reports are in the order in which the log first names their producers.
 pub fn by_producer(programs: [Program]) -> List<Report> {
-  claim every report in result {
-    report.programs == programs.filter(program => program.producer == report.producer)
-  }
+  claim every report in result { report.is_whole(programs) }
 
   claim every program in programs {
-    any report in result { report.producer == program.producer }
+    any report in result { report.producer.is_same_person(program.producer) }
   }
 
   claim is_one_each(result)
@@ -25,10 +23,18 @@ pub fn by_producer(programs: [Program]) -> List<Report> {
     .map((producer, own) => Report { producer, programs: own })
 }
 
+// It has all of its producer's programs in the log's order, and nobody else's, and it's addressed
+// as the first of them is.
+pub spec fn Report.is_whole(self, log: [Program]) -> Bool {
+  @programs == log.filter(program => program.producer.is_same_person(@producer))
+    and @programs.size > 0
+    and @producer == @programs[0].producer
+}
+
 // No producer has two of the reports.
 pub spec fn is_one_each(reports: [Report]) -> Bool {
   every i in 0..reports.size {
-    every j in 0..i { reports[i].producer != reports[j].producer }
+    every j in 0..i { not reports[i].producer.is_same_person(reports[j].producer) }
   }
 }
 

@@ -28,10 +28,15 @@ def clock(ms):
     return f"{ms // 3_600_000}:{ms // 60_000 % 60:02}:{ms // 1000 % 60:02}.{ms % 1000:03}"
 
 
+def in_any_case(text):
+    return "".join(rng.choice([letter.lower(), letter.upper()]) for letter in text)
+
+
 rng = random.Random(1)
 log = ["program,producer,slot,in,out"]
 schedule = ["slot,length,tolerance"]
 expected = {}
+first_spellings = {}
 for n in range(PROGRAMS):
     start, frames = rng.randrange(len(LABELS)), rng.randrange(len(LABELS))
     in_point, out_point = LABELS[start], LABELS[(start + frames) % len(LABELS)]
@@ -44,13 +49,17 @@ for n in range(PROGRAMS):
     result = "OVER" if real > length + tolerance else "UNDER" if real < length - tolerance else "ok"
     difference = ("-" if shown < length else "+") + seconds(abs(shown - length))
 
-    producer = f"p{rng.randrange(PRODUCERS)}@tv.example"
+    # Letter case doesn't tell producers apart, but a dot or a tag does.
+    person = rng.choice(["ann{}", "a.nn{}", "ann{}+tv", "ann{}+TX"]).format(rng.randrange(PRODUCERS // 4))
+    name = in_any_case(person)
+    address = f"{name}@{in_any_case('tv.example')}"
+    producer = first_spellings.setdefault(person, f"{name}@tv.example")
     title = f"show{rng.randrange(TITLES)}"
     schedule.append(f"slot{n},{clock(length)},{seconds(tolerance)}")
 
     # Some rows are logged twice.
     for _ in range(2 if rng.randrange(20) == 0 else 1):
-        log.append(f"{title},{producer},slot{n},{in_point},{out_point}")
+        log.append(f"{title},{address},slot{n},{in_point},{out_point}")
         expected.setdefault(producer, []).append(
             [title, result, f"slot{n}", in_point, out_point, LABELS[frames], str(frames)]
             + [clock(shown), clock(length), difference, seconds(tolerance)]
