@@ -6,10 +6,6 @@
   swapped points aren't refused: an hour's program is mailed as 23 hours long, and OVER.
 - **Should a slot that no program names be noticed?** It's ignored, so nothing notices a log that
   has lost its last rows.
-- **Are `Ann@tv.example` and `ann@tv.example` one producer?** Taken as no, since only her mail
-  server knows. Most servers say yes, and she then gets two reports, each with some of her programs,
-  while `--only` sends just the one that's spelled its way. They could be merged, or refused as a
-  mistake.
 
 ## Rules that must always hold
 
@@ -20,11 +16,11 @@
 3. A program's real length is its frame count times 1001/30000 seconds. It's rounded, to the nearest
    millisecond, only to be shown.
 4. A program is flagged exactly when its real length falls outside its slot's tolerance.
-5. A producer's report has all of their programs, and nobody else's. Each row of the log is one
-   program, even if it repeats another.
+5. A producer's one report has all of their programs, and nobody else's, however their address is
+   cased. Each row of the log is one program, even if it repeats another.
 6. Nobody is mailed from a log or a schedule that has a mistake in it.
-7. A run mails no address twice, and never says that a report was sent unless the relay accepted it.
-   A producer whom the relay refuses doesn't keep the others from getting theirs.
+7. A run mails no producer twice, and never says that a report was sent unless the relay accepted
+   it. A producer whom the relay refuses doesn't keep the others from getting theirs.
 
 ## Other rules
 
@@ -48,7 +44,10 @@
   anyone twice.
 - The log's mistakes are listed once the schedule has none. A row shows only its first mistake, and
   nothing below a line of broken CSV is checked.
-- Addresses are ASCII. Two are the same producer if they differ only in the case of the domain.
+- Addresses are ASCII. Two are one producer if they differ only in letter case, anywhere, in the log
+  or in `--only`. Any other difference, such as a dot or a `+tag`, makes two producers.
+- A producer is addressed and named as their first row spells it. There and in `--from`, the domain
+  is put in lower case.
 - Every producer gets a report, flagged or not, as plain text and HTML. Its rows are in the log's
   order. In plain text, a line break or a tab in a title shows as U+FFFD.
 - An `--only` address that isn't in the log stops the run before anything is mailed.

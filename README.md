@@ -25,7 +25,7 @@ To mail them, name your relay and the desk's address. This is for an unencrypted
 
 - `--security` is `starttls` (the default), `tls` (usual on port 465) or `plain`.
 - `--user NAME` signs in, with the password in the variable `SMTP_PASSWORD`.
-- `--only ADDRESS`, which can be repeated, mails just those producers.
+- `--only ADDRESS`, which can be repeated, mails just those producers, in any letter case.
 
 It prints a line for each producer, saying whether their report was sent, even if you stop it with
 Ctrl-C. It doesn't retry or remember earlier runs, so use `--only` to send again to those who were
@@ -48,7 +48,7 @@ Both are CSV in UTF-8, with a header row. Columns may be in any order, and other
 | File | Column | Holds |
 |-|-|-|
 | log | `program` | the title |
-| | `producer` | one mail address |
+| | `producer` | one mail address. Those that differ only in letter case are one producer |
 | | `slot` | the name of a slot in the schedule |
 | | `in`, `out` | labels, as `HH:MM:SS;FF`. The out point is the first frame after the program, and may be past midnight |
 | schedule | `slot` | a name |
@@ -84,10 +84,10 @@ Of the lengths and the reports:
 Of the mail:
 
 - Nothing is mailed unless both files were accepted, and `check` never uses the network.
-- A run mails no address twice, and none that `--only` leaves out. Here `Ann@tv.example` and
-  `ann@tv.example` are two addresses.
-- Each message is written from its recipient's report, which has all of their programs and nobody
-  else's. Turning that report into a message is only tested.
+- A run mails no producer twice, and none that `--only` leaves out, however their address is cased.
+- Each message is written from its recipient's report, which has all of their programs, in the log's
+  order, and nobody else's. It goes to the address in the first of them. Turning that report into a
+  message is only tested.
 - `send` only names a producer on standard output once the relay has accepted their report, and only
   exits with 0 if it accepted one for everyone who was meant to get one.
 - A delivery only counts as not sent if the message was never finished, or the relay answered it

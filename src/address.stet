@@ -1,7 +1,7 @@
 import smtp
 
-// A mail address that can be compared, which smtp's can't. Its domain is in lower case. The part
-// before the @ keeps its case, since only its own mail server knows whether that matters.
+// A mail address as it's written in mail: the domain is in lower case, and the part before the @
+// keeps its case. `==` compares that spelling, so tell people apart by `person`.
 pub type Address { spelling: Text }
 
 pub Address is Equal
@@ -22,10 +22,11 @@ pub Address is FromText {
 
 // Addresses are one person's if they differ only in letter case, anywhere.
 pub spec fn Address.is_same_person(self, other: Address) -> Bool {
-  @spelling.size == other.spelling.size and every i in 0..@spelling.size {
-    @spelling.bytes[i].lower_ascii() == other.spelling.bytes[i].lower_ascii()
-  }
+  @spelling.lower_ascii() == other.spelling.lower_ascii()
 }
+
+// A key that's the same for all of one person's spellings.
+pub fn Address.person(self) -> Text { @spelling.lower_ascii() }
 
 pub fn Address.domain(self) -> Str {
   @spelling.cut_last('@').1 else panic("`read` checked the address")

@@ -104,8 +104,9 @@ fn choose_reports(reports: [Report], only: [Address]) -> List<Report> {
     every own in result { reports.has(own) }
   }
 
+  logged = reports.map(own => own.producer.person())
   for producer in only {
-    if not reports.any(own => own.producer == producer) {
+    if not logged.has(producer.person()) {
       fail Stop {
         exit_code: exit_cannot_start,
         messages: ["--only {producer} isn't a producer in the log"],
@@ -113,7 +114,8 @@ fn choose_reports(reports: [Report], only: [Address]) -> List<Report> {
     }
   }
 
-  reports.filter(own => only.is_empty() or only.has(own.producer))
+  chosen = only.map(producer => producer.person())
+  reports.filter(own => only.is_empty() or chosen.has(own.producer.person()))
 }
 
 fn read_login(name: Text?) -> Login? {

@@ -19,8 +19,8 @@ pub fn by_producer(programs: [Program]) -> List<Report> {
   claim is_one_each(result)
 
   programs
-    .group_by(program => program.producer)
-    .map((producer, own) => Report { producer, programs: own })
+    .group_by(program => program.producer.person())
+    .map((_, own) => Report { producer: own[0].producer, programs: own })
 }
 
 // It has all of its producer's programs in the log's order, and nobody else's, and it's addressed
