@@ -126,6 +126,50 @@ test "one skipped label stops all of the mail" with scenarios {
   })
 }
 
+test "swapped points are a mistake, and stop all of the mail" with scenarios {
+  (line, in_point, out_point) =
+    each((2, "18:00:00;00", "18:29:30;00"), (5, "23:30:00;00", "00:14:31;10"))
+  with_example_day(() => {
+    since = checkpoint()
+    write_file("log", samples.log_csv.replace("{in_point},{out_point}", "{out_point},{in_point}"))
+    refusal = CommandResult {
+      exit_code: 1,
+      stderr: "runtimes: log:{line}: this runs more than 12 hours over its slot, so in and out may be swapped\n",
+    }
+
+    expect run_command("check log slots") == refusal
+    expect send() == refusal
+    expect send("--only bob@tv.example") == refusal
+    expect since.outgoing_calls("MAIL").is_empty()
+  })
+}
+
+test "a program may run exactly 12 hours over its slot, whatever the tolerance" with scenarios {
+  with_example_day(() => {
+    write_file(
+      "log",
+      """
+        program,producer,slot,in,out
+        Election Night,cy@tv.example,election,18:00:00;00,08:00:00;00
+        Open Feed,cy@tv.example,feed,00:00:00;00,12:30:00;00
+        """,
+    )
+    write_file("slots", "slot,length,tolerance\nelection,14:00:00,1\nfeed,0:29:59.955,2")
+    outcome = run_command("check log slots")
+    expect outcome.exit_code == 0 and outcome.stderr == ""
+    expect outcome.stdout.lines()[4..6] == [
+      "Election Night  ok      election  18:00:00;00  08:00:00;00  14:00:00;00  1510488  13:59:59.950  14:00:00.000      -0.050      1.000",
+      "Open Feed       OVER    feed      00:00:00;00  12:30:00;00  12:30:00;00  1348650  12:29:59.955   0:29:59.955  +43200.000      2.000",
+    ]
+
+    write_file("slots", "slot,length,tolerance\nelection,14:00:00,1\nfeed,0:29:59.954,86400")
+    expect run_command("check log slots") == CommandResult {
+      exit_code: 1,
+      stderr: "runtimes: log:3: this runs more than 12 hours over its slot, so in and out may be swapped\n",
+    }
+  })
+}
+
 test "ditto marks that would hide a program stop all of the mail" with scenarios {
   with_example_day(() => {
     since = checkpoint()

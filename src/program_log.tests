@@ -27,6 +27,8 @@ test "every bad row is reported, with its line" {
     D,ann,hour,10:00:00;00,11:00:00;00
     E,ann@tv.example,Hour,10:00:00;00,11:00:00;00
      ,ann@tv.example,hour,10:00:00;00,11:00:00;00
+    F,ann@tv.example,hour,11:00:00;00,10:00:00;00
+    G,ann,hour,11:00:00;00,10:00:00;00
     """
   var found = List<Text>()
   _ = parse_rows(rows) catch e {
@@ -40,6 +42,8 @@ test "every bad row is reported, with its line" {
     `6: producer "ann" isn't a mail address`,
     `7: slot "Hour" isn't in the schedule`,
     "8: program is empty",
+    "9: this runs more than 12 hours over its slot, so in and out may be swapped",
+    `10: producer "ann" isn't a mail address`,
   ]
 }
 
