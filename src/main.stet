@@ -62,6 +62,13 @@ spec fn is_untried(producer: Address) -> Bool {
   }
 }
 
+// Nobody is mailed from a log with a row that's more than 12 hours over its slot.
+claim before Relay.deliver(_, _, _, _) {
+  every program_log.parse(_, _) returned programs {
+    every program in programs { program.is_believable() }
+  }
+}
+
 // Each message is written from its recipient's report, which has all of their programs in the log,
 // and nobody else's.
 claim before Relay.deliver(_, _, to, message) {

@@ -23,10 +23,30 @@ pub fn Program.is_flagged(self) -> Bool {
   @verdict() is not :fits
 }
 
+// The real length, frames * 1001/30000 s, is at most 12 hours longer than the slot.
+pub spec fn Program.is_believable(self) -> Bool {
+  @frames() * 1001 * 1000 <= (@slot.length + 12 * 60 * 60 * 1000) * 30_000
+}
+
+// That limit catches every swap of points where the program and its slot are under six hours.
+pub proof fn a_swap_is_caught(program: Program, swapped: Program) {
+  require swapped == Program { ..program, in_point: program.out_point, out_point: program.in_point }
+  require program.in_point != program.out_point
+
+  spec longest = 6 * 60 * 60 * 1000 - 1000
+  claim if timing.rounded_length(program.frames()) <= longest and program.slot.length <= longest {
+    not swapped.is_believable()
+  }
+}
+
 pub fn parse(text: Str, slots: Schedule) -> List<Program> {
   // Each row becomes one program, in the same order.
   claim if succeeds {
     result.size == sheet.row_count(text) and are_first_rows(result, text, slots)
+  }
+
+  claim if succeeds {
+    every program in result { program.is_believable() }
   }
 
   var log = Sheet.open(text, ["program", "producer", "slot", "in", "out"])
@@ -53,13 +73,25 @@ spec fn are_first_rows(programs: [Program], text: Str, slots: Schedule) -> Bool 
   }
 }
 
+spec fn Program.is_written_in(self, row: Row, slots: Schedule) -> Bool {
+  row.cell("program") returns title
+    and title == @title
+    and row.cell("producer") returns producer
+    and Address.read(producer) == @producer
+    and row.cell("slot") returns slot
+    and slots.find(slot) == @slot
+    and parse_label(row, "in") returns in_point
+    and in_point == @in_point
+    and parse_label(row, "out") returns out_point
+    and out_point == @out_point
+}
+
 fn parse_program(row: Row, slots: Schedule) -> Program {
-  claim if succeeds {
-    result.title == row.cell("program")
-      and Address.read(row.cell("producer")) == result.producer
-      and slots.find(row.cell("slot")) == result.slot
-      and result.in_point == Label.parse(row.cell("in"))
-      and result.out_point == Label.parse(row.cell("out"))
+  claim if succeeds { result.is_written_in(row, slots) and result.is_believable() }
+
+  // No other row is refused for its length.
+  claim every program: Program {
+    if program.is_written_in(row, slots) and program.is_believable() { succeeds }
   }
 
   title = row.cell("program")
@@ -76,6 +108,9 @@ fn parse_program(row: Row, slots: Schedule) -> Program {
 }
 
 fn parse_label(row: Row, column: Str) -> Label {
+  claim succeeds == (row.cell(column) returns cell and Label.parse(cell) returns _)
+  claim if succeeds { result == Label.parse(row.cell(column)) }
+
   text = row.cell(column)
   Label.parse(text) catch e { fail row.refuse(column, e.message) }
 }
