@@ -2,8 +2,6 @@
 
 ## Open questions about the spec
 
-- **What does an out point before the in point mean?** Taken as a program that crosses midnight. So
-  swapped points aren't refused: an hour's program is mailed as 23 hours long, and OVER.
 - **Should a slot that no program names be noticed?** It's ignored, so nothing notices a log that
   has lost its last rows.
 
@@ -21,6 +19,8 @@
 6. Nobody is mailed from a log or a schedule that has a mistake in it.
 7. A run mails no producer twice, and never says that a report was sent unless the relay accepted
    it. A producer whom the relay refuses doesn't keep the others from getting theirs.
+8. Nobody is mailed from a log with a row that's more than 12 hours over its slot, and no other row
+   is refused for its length.
 
 ## Other rules
 
@@ -43,7 +43,7 @@
 - One mistake stops all of the mail, so the operator can mend it and run again without mailing
   anyone twice.
 - The log's mistakes are listed once the schedule has none. A row shows only its first mistake, and
-  nothing below a line of broken CSV is checked.
+  its length is judged last. Nothing below a line of broken CSV is checked.
 - Addresses are ASCII. Two are one producer if they differ only in letter case, anywhere, in the log
   or in `--only`. Any other difference, such as a dot or a `+tag`, makes two producers.
 - A producer is addressed and named as their first row spells it. There and in `--from`, the domain

@@ -55,6 +55,11 @@ Both are CSV in UTF-8, with a header row. Columns may be in any order, and other
 | | `length` | clock time, as `0:29:30` or `0:29:30.500` |
 | | `tolerance` | seconds either way, as `2` or `0.5` |
 
+A row whose exact real length is more than 12 hours longer than its slot is a mistake, whatever the
+tolerance, since its in and out are probably swapped. Exactly 12 hours longer is accepted. A swap in
+a program of about six hours or more isn't caught, and nor is one in a shorter program whose slot
+brings their sum to about 12 hours. It's reported as a program that crosses midnight.
+
 NOTES.md has the open questions and the smaller rules.
 
 ## What's proved, and what's only tested
@@ -66,6 +71,9 @@ Proved for every input, of the files:
   program gets the slot that it names. So a file with a refused row is refused as a whole. That a
   good file is accepted, how a heading's case and spaces are ignored, and how mistakes are worded,
   are only tested. So is catching stray quotes that join several lines into one row.
+- A row whose cells are all good is refused exactly when it's more than 12 hours over its slot, and
+  nobody is mailed from a log that has one. That catches every swap of in and out where the program
+  and its slot are each at most 5:59:59.
 - A cell is accepted as a label exactly when it's written as one, is in range and doesn't name a
   skipped frame, and it's read as the digits say. Reading addresses, slot lengths and tolerances is
   only tested, except that a time in the report's own format reads back the same.

@@ -98,13 +98,21 @@ fn parse_program(row: Row, slots: Schedule) -> Program {
   producer =
     Address.read(row.cell("producer")) else fail row.refuse("producer", "isn't a mail address")
   slot = slots.find(row.cell("slot")) else fail row.refuse("slot", "isn't in the schedule")
-  Program {
+  program = Program {
     title,
     producer,
     slot,
     in_point: parse_label(row, "in"),
     out_point: parse_label(row, "out"),
   }
+
+  if slot.is_overrun_too_far(program.frames()) {
+    fail sheet.BadRow {
+      message: "this runs more than {timing.max_overrun_hours} hours over its slot, so in and out may be swapped",
+    }
+  }
+
+  program
 }
 
 fn parse_label(row: Row, column: Str) -> Label {

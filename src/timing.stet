@@ -1,7 +1,8 @@
 // Real clock time, and how a program's length compares with its slot.
 import ./timecode { Frames }
 
-const ms_per_day = 24 * 60 * 60 * 1000
+const ms_per_hour = 60 * 60 * 1000
+const ms_per_day = 24 * ms_per_hour
 
 // A frame lasts 1001/30000 s, so a real length is a whole number of ticks of 1/30000 s.
 const ticks_per_frame = 1001
@@ -27,9 +28,21 @@ pub fn Slot.verdict(self, frames: Frames) -> Verdict {
   claim (result is :over) == (frames * 1001 * 1000 > (@length + @tolerance) * 30_000)
   claim (result is :under) == (frames * 1001 * 1000 < (@length - @tolerance) * 30_000)
 
-  excess = frames * ticks_per_frame - @length * ticks_per_ms
+  excess = @excess_ticks(frames)
   allowed = @tolerance * ticks_per_ms
   if excess > allowed { :over } else if excess < -allowed { :under } else { :fits }
+}
+
+// Labels can't tell swapped points from a program that crosses midnight, so a length that's further
+// over its slot than this is taken for a swap.
+pub const max_overrun_hours = 12
+
+pub fn Slot.is_overrun_too_far(self, frames: Frames) -> Bool {
+  @excess_ticks(frames) > max_overrun_hours * ms_per_hour * ticks_per_ms
+}
+
+fn Slot.excess_ticks(self, frames: Frames) -> Int {
+  frames * ticks_per_frame - @length * ticks_per_ms
 }
 
 // Nobody is told that a program fits beside figures that say it doesn't, or is flagged beside
