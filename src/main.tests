@@ -191,6 +191,63 @@ test "ditto marks that would hide a program stop all of the mail" with scenarios
   })
 }
 
+// The example's log without its last two rows, which are for the slots 19:00 and 23:30.
+fn cut_log() -> Text { samples.log_csv.lines()[..3].join("\n") }
+
+const cut_log_warnings = """
+  runtimes: slots:4: warning: no program is logged for slot "19:00"
+  runtimes: slots:5: warning: no program is logged for slot "23:30"
+
+  """
+
+test "a log that has lost its last rows is warned of, and still reported" with scenarios {
+  with_example_day(() => {
+    write_file("log", cut_log())
+    checked = run_command("check log slots")
+    expect checked.exit_code == 0 and checked.stderr == cut_log_warnings
+
+    since = checkpoint()
+    expect send() == CommandResult {
+      stdout: """
+        ann@tv.example: sent, 0 of 1 program flagged
+        bob@tv.example: sent, 1 of 1 program flagged
+
+        """,
+      stderr: cut_log_warnings,
+    }
+
+    expect since.outgoing_calls("MAIL").size == 2
+
+    write_file("slots", samples.schedule_csv.lines()[..3].join("\n"))
+    expect run_command("check log slots") == CommandResult { stdout: checked.stdout }
+  })
+}
+
+test "warnings come before the mail, and go by the whole log whatever --only says" with scenarios {
+  with_example_day(() => {
+    write_file("log", cut_log())
+    set_peer("smtp", :down)
+    expect send("--only bob@tv.example") == CommandResult {
+      exit_code: 3,
+      stderr: cut_log_warnings + "runtimes: bob@tv.example: not sent: connection refused\n",
+    }
+  })
+}
+
+test "a run that exits with 1 or 2 gives no warnings" with scenarios {
+  (log, more, exit_code, message) = each(
+    (cut_log().replace("bob@tv.example", ""), "", 1, "log:3: producer is empty"),
+    (copy samples.log_csv.lines()[0], "", 1, "log: there are no programs"),
+    (cut_log(), "--only cy@tv.example", 2, "--only cy@tv.example isn't a producer in the log"),
+    (cut_log(), "--user desk", 2, "--user needs SMTP_PASSWORD to be set"),
+  )
+  with_example_day(() => {
+    write_file("log", log)
+    outcome = send(more)
+    expect outcome.exit_code == exit_code and outcome.stderr == "runtimes: {message}\n"
+  })
+}
+
 test "reports that weren't sent are named, and exit with 3" with scenarios {
   with_example_day(() => {
     set_peer("smtp", :down)
