@@ -234,6 +234,47 @@ test "warnings come before the mail, and go by the whole log whatever --only say
   })
 }
 
+// With so few names, a log often names a slot twice, or misses one. They differ only a little.
+const slot_names: List<Text> = ["news", "News", "news 2", "18:30", "a, b"]
+type SlotNumber = Int where 0 <= it < 5
+data Booking { slot: SlotNumber, has_blank_row_above: Bool, has_wrapped_note: Bool }
+
+test "every slot is either named by the log or warned of at its line, and never both" (
+  bookings: List<Booking>,
+  first_logged: SlotNumber,
+  others_logged: List<SlotNumber>,
+) with scenarios {
+  logged = others_logged + [first_logged]
+  var log = "program,producer,slot,in,out\n"
+  for index, slot in logged {
+    producer = if index == 0 { "ann" } else { "bob" }
+    log.add("Show,{producer}@tv.example,\"{slot_names[slot]}\",10:00:00;00,11:00:00;00\n")
+  }
+
+  needed = logged.map(slot => Booking { slot, has_blank_row_above: false, has_wrapped_note: false })
+  var slots = "slot,length,tolerance,note\n", listed = Set<Int>(), warnings = ""
+  for booking in bookings + needed {
+    if listed.has(booking.slot) { continue }
+    listed.add(booking.slot)
+    if booking.has_blank_row_above { slots.add(",,,\n") }
+    name = slot_names[booking.slot]
+    if not logged.has(booking.slot) {
+      line = slots.count("\n") + 1
+      warnings.add("runtimes: slots:{line}: warning: no program is logged for slot \"{name}\"\n")
+    }
+
+    slots.add("\"{name}\",1:00:00,1,{if booking.has_wrapped_note { "\"a\nb\"" } else { "" }}\n")
+  }
+
+  with_example_day(() => {
+    write_file("log", log)
+    write_file("slots", slots)
+    for outcome in [run_command("check log slots"), send(), send("--only ann@tv.example")] {
+      expect outcome.exit_code == 0 and outcome.stderr == warnings
+    }
+  })
+}
+
 test "a run that exits with 1 or 2 gives no warnings" with scenarios {
   (log, more, exit_code, message) = each(
     (cut_log().replace("bob@tv.example", ""), "", 1, "log:3: producer is empty"),

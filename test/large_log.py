@@ -37,6 +37,7 @@ log = ["program,producer,slot,in,out"]
 schedule = ["slot,length,tolerance"]
 expected = {}
 first_spellings = {}
+warnings = []
 for n in range(PROGRAMS):
     start, frames = rng.randrange(len(LABELS)), rng.randrange(len(LABELS))
     in_point, out_point = LABELS[start], LABELS[(start + frames) % len(LABELS)]
@@ -57,6 +58,13 @@ for n in range(PROGRAMS):
     title = f"show{rng.randrange(TITLES)}"
     schedule.append(f"slot{n},{clock(length)},{seconds(tolerance)}")
 
+    # Some slots have no program.
+    if rng.randrange(4) == 0:
+        schedule.append(f"spare{n},1:00:00,1")
+        warnings.append(
+            f'runtimes: schedule.csv:{len(schedule)}: warning: no program is logged for slot "spare{n}"'
+        )
+
     # Some rows are logged twice.
     for _ in range(2 if rng.randrange(20) == 0 else 1):
         log.append(f"{title},{address},slot{n},{in_point},{out_point}")
@@ -69,9 +77,11 @@ for name, lines in [("log.csv", log), ("schedule.csv", schedule)]:
     with open(name, "w") as file:
         file.write("\n".join(lines))
 
-output = subprocess.check_output([os.environ["PROGRAM"], "check", "log.csv", "schedule.csv"], text=True)
+command = [os.environ["PROGRAM"], "check", "log.csv", "schedule.csv"]
+run = subprocess.run(command, capture_output=True, text=True, check=True)
+assert run.stderr.splitlines() == warnings, "the warnings differ"
 found = {}
-for line in output.splitlines():
+for line in run.stdout.splitlines():
     if line.startswith("To "):
         producer, summary = line[3:].split(": ")
         assert producer not in found, f"{producer} has two reports"
