@@ -2,8 +2,7 @@
 
 ## Open questions about the spec
 
-- **Should a slot that no program names be noticed?** It's ignored, so nothing notices a log that
-  has lost its last rows.
+None.
 
 ## Rules that must always hold
 
@@ -21,6 +20,8 @@
    it. A producer whom the relay refuses doesn't keep the others from getting theirs.
 8. Nobody is mailed from a log with a row that's more than 12 hours over its slot, and no other row
    is refused for its length.
+9. When reports are printed or mailed, every slot in the schedule is either named by the log or
+   warned of, and never both.
 
 ## Other rules
 
@@ -30,7 +31,8 @@
   points are a length of zero.
 - A slot's length is clock time, and not a label. The tolerance applies on both sides, and a length
   that's exactly on its edge fits.
-- Two rows may name one slot. Each is checked against the whole of it, and they aren't added up.
+- Two rows may name one slot. Each is checked against the whole of it, and they aren't added up. If
+  one of them goes missing, the other still names the slot, so there's no warning.
 - Half a millisecond is rounded up. A program that misses its tolerance by less than that is still
   flagged, though its rounded difference equals the tolerance.
 - A slot's length and its tolerance are each at most a day, with at most three decimals.
@@ -44,6 +46,8 @@
   anyone twice.
 - The log's mistakes are listed once the schedule has none. A row shows only its first mistake, and
   its length is judged last. Nothing below a line of broken CSV is checked.
+- Warnings are in the schedule's order, and come before any report is printed or mailed. They go by
+  the whole log, whatever `--only` says. A run that exits with 1 or 2 gives none.
 - Addresses are ASCII. Two are one producer if they differ only in letter case, anywhere, in the log
   or in `--only`. Any other difference, such as a dot or a `+tag`, makes two producers.
 - A producer is addressed and named as their first row spells it. There and in `--from`, the domain

@@ -60,7 +60,12 @@ tolerance, since its in and out are probably swapped. Exactly 12 hours longer is
 a program of about six hours or more isn't caught, and nor is one in a shorter program whose slot
 brings their sum to about 12 hours. It's reported as a program that crosses midnight.
 
-NOTES.md has the open questions and the smaller rules.
+`check` and `send` warn, on standard error, of each slot that no row of the log names. The program
+may really have been dropped, so that changes no report, no mail and no exit code.
+
+    runtimes: schedule.csv:3: warning: no program is logged for slot "18:30"
+
+NOTES.md has the smaller rules.
 
 ## What's proved, and what's only tested
 

@@ -34,8 +34,8 @@ SendOptions is cli.Cli {
   only as "--only ADDRESS"
 }
 
-spec fn SendOptions.includes(self, producer: Address) -> Bool {
-  @only.is_empty() or any chosen in @only { chosen.is_same_person(producer) }
+spec fn is_chosen(producer: Address, only: [Address]) -> Bool {
+  only.size == 0 or any chosen in only { chosen.is_same_person(producer) }
 }
 
 const exit_mistakes: u8 = 1
@@ -90,7 +90,9 @@ fn stop_for(file: cli.File, mistakes: sheet.Mistakes) -> Stop {
   Stop { exit_code: exit_mistakes, messages }
 }
 
-fn read_reports(log_file: cli.File, schedule_file: cli.File) -> List<Report> {
+data Day { reports: List<Report>, unlogged_slots: List<schedule.Entry> }
+
+fn read_day(log_file: cli.File, schedule_file: cli.File) -> Day {
   log_text = read_text(log_file)
   schedule_text = read_text(schedule_file)
   slots = Schedule.parse(schedule_text) catch e { fail stop_for(schedule_file, e) }
@@ -99,7 +101,16 @@ fn read_reports(log_file: cli.File, schedule_file: cli.File) -> List<Report> {
     fail Stop { exit_code: exit_mistakes, messages: ["{log_file.text()}: there are no programs"] }
   }
 
-  report.by_producer(programs)
+  Day {
+    reports: report.by_producer(programs),
+    unlogged_slots: program_log.unlogged_slots(programs, slots),
+  }
+}
+
+// A program may really have been dropped, so this doesn't stop the run.
+fn warn_of_unlogged(schedule_file: cli.File, entry: schedule.Entry) {
+  place = "{schedule_file.text()}:{entry.line}"
+  complain("{place}: warning: no program is logged for slot \"{entry.slot.name}\"")
 }
 
 fn print_reports(reports: [Report]) {
@@ -108,7 +119,13 @@ fn print_reports(reports: [Report]) {
 
 fn choose_reports(reports: [Report], only: [Address]) -> List<Report> {
   claim if succeeds {
-    every own in result { reports.has(own) }
+    every own in result { reports.has(own) and is_chosen(own.producer, only) }
+  }
+
+  claim if succeeds {
+    every own in reports {
+      if is_chosen(own.producer, only) { result.has(own) }
+    }
   }
 
   logged = reports.map(own => own.producer.person())
@@ -135,25 +152,21 @@ fn read_login(name: Text?) -> Login? {
   Login { user, password }
 }
 
-fn send_reports(reports: [Report], options: SendOptions) -> u8 {
+fn send_reports(via: Relay, sender: Address, reports: [Report]) -> u8 {
   proved require report.is_one_each(reports)
 
   // The proof of the same rule for the whole program needs this.
   claim before Relay.deliver(_, _, to, _) { is_untried(to) }
 
   // Everyone is tried, whoever is refused, unless the relay itself can't be used.
-  claim if succeeds {
-    Relay.deliver returned :unusable(_)
-      or every own in reports { Relay.deliver(recipient: own.producer) called }
-  }
+  claim Relay.deliver returned :unusable(_)
+    or every own in reports { Relay.deliver(recipient: own.producer) called }
 
-  claim if succeeds {
-    (result == 0) == every own in reports { Relay.deliver(recipient: own.producer) returned :sent }
-  }
+  claim (result == 0)
+    == every own in reports { Relay.deliver(recipient: own.producer) returned :sent }
 
   var exit_code: u8 = 0
-  via = Relay { peer: options.relay, security: options.security, login: read_login(options.user) }
-  mailing.send_all(via, options.from, reports, (own, outcome) => {
+  mailing.send_all(via, sender, reports, (own, outcome) => {
     match outcome {
       :sent => Console.print("{own.producer}: sent, {own.summary()}")
       :not_sent(reason) | :unusable(reason) => complain("{own.producer}: not sent: {reason}")
@@ -169,7 +182,7 @@ fn send_reports(reports: [Report], options: SendOptions) -> u8 {
 fn run(command: Command) -> u8 {
   claim if command is :check(_, _) { Relay.deliver never called }
   claim before Relay.deliver(_, _, to, _) {
-    command is :send(_, _, options) and options.includes(to)
+    command is :send(_, _, options) and is_chosen(to, options.only)
   }
 
   // `send` prints nothing but the lines for reports that the relay accepted.
@@ -182,7 +195,7 @@ fn run(command: Command) -> u8 {
   claim if succeeds and result == 0 and command is :send(_, _, options) {
     any program_log.parse(_, _) returned programs {
       every program in programs {
-        if options.includes(program.producer) {
+        if is_chosen(program.producer, options.only) {
           any Relay.deliver(_, _, to, _) returned :sent { to.is_same_person(program.producer) }
         }
       }
@@ -191,15 +204,24 @@ fn run(command: Command) -> u8 {
 
   match command {
     :check(log_file, schedule_file) => {
-      print_reports(read_reports(log_file, schedule_file))
+      day = read_day(log_file, schedule_file)
+      for entry in day.unlogged_slots { warn_of_unlogged(schedule_file, entry) }
+      print_reports(day.reports)
       0
     }
     :send(log_file, schedule_file, options) => {
-      reports = choose_reports(read_reports(log_file, schedule_file), options.only)
+      day = read_day(log_file, schedule_file)
+      reports = choose_reports(day.reports, options.only)
+      login = read_login(options.user)
+      via = Relay { peer: options.relay, security: options.security, login }
+      for entry in day.unlogged_slots { warn_of_unlogged(schedule_file, entry) }
 
       // A signal cancels the sending, which then says what became of each report before it ends.
-      (exit_code, received) =
-        sockets.until_signal([:int, :term, :hup], 5s, () => send_reports(reports, options))
+      (exit_code, received) = sockets.until_signal(
+        [:int, :term, :hup],
+        5s,
+        () => send_reports(via, options.from, reports),
+      )
       if received is some(signal) { Signals.exit_with_signal(signal) }
       exit_code
     }

@@ -25,6 +25,10 @@ fn send_arguments() -> Text {
 
 fn send(more: Str = "") -> CommandResult { run_command("{send_arguments()} {more}") }
 
+fn warning(line: Int, slot: Str) -> Text {
+  "runtimes: slots:{line}: warning: no program is logged for slot \"{slot}\"\n"
+}
+
 test "check prints each producer's report" with scenarios {
   [ann, bob, cy] = samples.reports().map(own => own.plain_text()) else panic("there are three")
   with_example_day(() => {
@@ -82,11 +86,19 @@ test "a damaged file gives reports or mistakes, and never both" (
   with_example_day(() => {
     write_file(if is_log { "log" } else { "slots" }, bytes)
     outcome = run_command("check log slots")
-    if outcome.stderr.is_empty() {
-      expect outcome.exit_code == 0 and outcome.stdout.starts_with("To ")
+    if outcome.exit_code == 0 {
+      log: [u8] = if is_log { bytes } else { samples.log_csv.bytes }
+      var warnings = ""
+      for (line, slot) in [(2, "18:00"), (3, "18:30"), (4, "19:00"), (5, "23:30")] {
+        if not log.contains(",{slot},") { warnings.add(warning(line, slot)) }
+      }
+
+      expect outcome.stdout.starts_with("To ") and outcome.stderr == warnings
     } else {
       expect outcome.exit_code == if bytes.utf8() is none { 2 } else { 1 }
       expect outcome.stdout == ""
+        and outcome.stderr != ""
+        and not outcome.stderr.contains("warning")
     }
   })
 }
@@ -260,7 +272,7 @@ test "every slot is either named by the log or warned of at its line, and never 
     name = slot_names[booking.slot]
     if not logged.has(booking.slot) {
       line = slots.count("\n") + 1
-      warnings.add("runtimes: slots:{line}: warning: no program is logged for slot \"{name}\"\n")
+      warnings.add(warning(line, name))
     }
 
     slots.add("\"{name}\",1:00:00,1,{if booking.has_wrapped_note { "\"a\nb\"" } else { "" }}\n")
@@ -326,9 +338,7 @@ test "however the relay treats each producer, the operator is told just that"
   }
 
   from = Address.read("desk@tv.example") else panic("that's an address")
-  options = SendOptions { relay: local_relay().peer, security: :plain, user: none, from, only: [] }
-  exit_code =
-    server.serve(() => send_reports(samples.reports(), options) catch _ { panic("it has no user") })
+  exit_code = server.serve(() => send_reports(local_relay(), from, samples.reports()))
 
   var printed = "", complaints = List<Text>()
   for (to, treatment, summary) in treatments {

@@ -64,6 +64,12 @@ pub fn parse(text: Str, slots: Schedule) -> List<Program> {
   programs
 }
 
+// The slots that none of the programs is in, in the schedule's order.
+pub fn unlogged_slots(programs: [Program], slots: Schedule) -> List<schedule.Entry> {
+  logged = Set.of(programs.map(program => program.slot.name))
+  slots.entries.values().filter(entry => not logged.has(entry.slot.name))
+}
+
 // Each program was read from the row at its own position.
 spec fn are_first_rows(programs: [Program], text: Str, slots: Schedule) -> Bool {
   every i in 0..programs.size {

@@ -2,49 +2,53 @@
 import ./sheet { Row, Sheet }
 import ./timing { Slot }
 
-pub type Schedule { slots: Map<Text, Slot> }
-  claim every name, slot in @slots { slot.name == name }
+// A slot, and the line of the file that it's on.
+pub data Entry { slot: Slot, line: Int }
+
+// The entries are in the file's order.
+pub type Schedule { pub readonly entries: Map<Text, Entry> }
+  claim every name, entry in @entries { entry.slot.name == name }
 
 pub fn Schedule.parse(text: Str) -> Schedule {
   // Each row becomes one slot.
   claim if succeeds {
-    result.slots.size == sheet.row_count(text) and are_first_rows(result.slots, text)
+    result.entries.size == sheet.row_count(text) and are_first_rows(result.entries, text)
   }
 
   var file = Sheet.open(text, ["slot", "length", "tolerance"])
-  var slots = Map<Text, Slot>()
+  var entries = Map<Text, Entry>()
   while file.next() {
     invariant file.text == text and file.is_in_place()
     invariant if file.mistakes.is_empty() {
-      slots.size == file.rows_read and are_first_rows(slots, text)
+      entries.size == file.rows_read and are_first_rows(entries, text)
     }
 
     {
       slot = parse_slot(file.row())
-      if slots.has(slot.name) { fail file.row().refuse("slot", "is already in the schedule") }
-      slots[slot.name] = slot
+      if entries.has(slot.name) { fail file.row().refuse("slot", "is already in the schedule") }
+      entries[slot.name] = Entry { slot, line: file.line() }
     } catch e {
       file.reject(e)
     }
   }
 
-  Schedule { slots }
+  Schedule { entries }
 }
 
 // The slots are those of the file's first rows, each under its own name.
-spec fn are_first_rows(slots: Map<Text, Slot>, text: Str) -> Bool {
-  every i in 0..slots.size {
+spec fn are_first_rows(entries: Map<Text, Entry>, text: Str) -> Bool {
+  every i in 0..entries.size {
     any row: Row {
-      row.is_at(text, i) and parse_slot(row) returns slot and slots.get(slot.name) == slot
+      row.is_at(text, i) and parse_slot(row) returns slot and entries.get(slot.name)?.slot == slot
     }
   }
 }
 
 pub fn Schedule.find(self, name: Str) -> Slot? {
-  claim (result is not none) == @slots.has(name)
-  claim if result is some(slot) { slot.name == name and slot == @slots[name] }
+  claim (result is not none) == @entries.has(name)
+  claim if result is some(slot) { slot.name == name and slot == @entries[name].slot }
 
-  @slots.get(name)
+  @entries.get(name)?.slot
 }
 
 fn parse_slot(row: Row) -> Slot {

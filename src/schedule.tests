@@ -43,7 +43,7 @@ test "broken CSV is reported after the mistakes above it" {
 test "a blank row is ignored wherever it is, and however many cells it has" {
   blank = each("", " ", "\u{a0}", ",", ",,", " , ,\t, ,")
   text = "{blank}\nslot,length,tolerance\n{blank}\nA,0:30:00,2\n{blank}\n"
-  expect Schedule.parse(text).slots.keys() == ["A"]
+  expect Schedule.parse(text).entries.keys() == ["A"]
   expect mistakes_in("{text}B,0:30:00,") == ["6: tolerance is empty"]
 }
 

@@ -90,6 +90,9 @@ pub fn Sheet.next(edit self) -> Bool {
 
 pub fn Sheet.row(self) -> Row { Row { names: @names, cells: @reader.row } }
 
+// The line on which the current row starts.
+pub fn Sheet.line(self) -> Int { @reader.line }
+
 // Notes a mistake in the current row.
 pub fn Sheet.reject(edit self, bad: BadRow) {
   @mistakes.push(Mistake { line: @reader.line, message: bad.message })
