@@ -82,6 +82,9 @@ Proved for every input, of the files:
 - A cell is accepted as a label exactly when it's written as one, is in range and doesn't name a
   skipped frame, and it's read as the digits say. Reading addresses, slot lengths and tolerances is
   only tested, except that a time in the report's own format reads back the same.
+- Before any report is printed or mailed, each slot in the schedule is either named by the log or
+  warned of, and never both. A run that's stopped by its files or its options warns of none. The
+  warnings' words, line numbers and order are only tested.
 
 Of the lengths and the reports:
 
@@ -116,8 +119,8 @@ scripted server that refuses, dawdles, stalls and hangs up, and a real one with 
 
 The command line, opening the files, stopping at a signal and the other exit codes are only tested
 too. So is the whole path from the files to the printed reports: over 50,000 random programs on the
-edges of their tolerances, some of them repeats, are compared with an independent model. It isn't
-proved that the program never panics.
+edges of their tolerances, some of them repeats, and with their addresses in any case, are compared
+with an independent model. It isn't proved that the program never panics.
 
 Checked at run time: it reads only the files, and connects only to the relay, that its command line
 names.

@@ -79,6 +79,21 @@ claim before mailing.write_message(_, own) {
   any program_log.parse(_, _) returned programs { own.is_whole(programs) }
 }
 
+// Before a report is printed or mailed, each slot is named by the log or warned of, and never both.
+claim before print_reports(_) { is_every_slot_accounted_for() }
+claim before Relay.deliver(_, _, _, _) { is_every_slot_accounted_for() }
+claim before warn_of_slot(_, _) { not print_reports called and not Relay.deliver called }
+
+spec fn is_every_slot_accounted_for() -> Bool {
+  any Schedule.parse(_) returned slots {
+    any program_log.parse(_, _) returned programs {
+      every listed in slots.entries.values() {
+        program_log.names_slot(programs, listed) != warn_of_slot(entry: listed) called
+      }
+    }
+  }
+}
+
 fn read_text(file: cli.File) -> Text {
   io.read_text(file.path()) catch e {
     fail Stop { exit_code: exit_cannot_start, messages: ["{e}"] }
@@ -108,7 +123,19 @@ fn read_day(log_file: cli.File, schedule_file: cli.File) -> Day {
 }
 
 // A program may really have been dropped, so this doesn't stop the run.
-fn warn_of_unlogged(schedule_file: cli.File, entry: schedule.Entry) {
+fn warn_of_unlogged(schedule_file: cli.File, unlogged: [schedule.Entry]) {
+  claim every listed: schedule.Entry { unlogged.has(listed) == warn_of_slot(entry: listed) called }
+
+  for index, entry in unlogged {
+    invariant every listed: schedule.Entry {
+      unlogged[..index].has(listed) == warn_of_slot(entry: listed) called
+    }
+
+    warn_of_slot(schedule_file, entry)
+  }
+}
+
+fn warn_of_slot(schedule_file: cli.File, entry: schedule.Entry) {
   place = "{schedule_file.text()}:{entry.line}"
   complain("{place}: warning: no program is logged for slot \"{entry.slot.name}\"")
 }
@@ -185,6 +212,9 @@ fn run(command: Command) -> u8 {
     command is :send(_, _, options) and is_chosen(to, options.only)
   }
 
+  // A run that stops, with 1 or 2, gives no warnings.
+  claim if fails { warn_of_slot never called }
+
   // `send` prints nothing but the lines for reports that the relay accepted.
   claim before Console.print(line) {
     command is :check(_, _)
@@ -205,7 +235,7 @@ fn run(command: Command) -> u8 {
   match command {
     :check(log_file, schedule_file) => {
       day = read_day(log_file, schedule_file)
-      for entry in day.unlogged_slots { warn_of_unlogged(schedule_file, entry) }
+      warn_of_unlogged(schedule_file, day.unlogged_slots)
       print_reports(day.reports)
       0
     }
@@ -214,7 +244,7 @@ fn run(command: Command) -> u8 {
       reports = choose_reports(day.reports, options.only)
       login = read_login(options.user)
       via = Relay { peer: options.relay, security: options.security, login }
-      for entry in day.unlogged_slots { warn_of_unlogged(schedule_file, entry) }
+      warn_of_unlogged(schedule_file, day.unlogged_slots)
 
       // A signal cancels the sending, which then says what became of each report before it ends.
       (exit_code, received) = sockets.until_signal(

@@ -66,8 +66,15 @@ pub fn parse(text: Str, slots: Schedule) -> List<Program> {
 
 // The slots that none of the programs is in, in the schedule's order.
 pub fn unlogged_slots(programs: [Program], slots: Schedule) -> List<schedule.Entry> {
+  claim every entry in result { slots.entries.values().has(entry) }
+  claim every entry in slots.entries.values() { result.has(entry) != names_slot(programs, entry) }
+
   logged = Set.of(programs.map(program => program.slot.name))
   slots.entries.values().filter(entry => not logged.has(entry.slot.name))
+}
+
+pub spec fn names_slot(programs: [Program], entry: schedule.Entry) -> Bool {
+  any program in programs { program.slot.name == entry.slot.name }
 }
 
 // Each program was read from the row at its own position.
