@@ -2,7 +2,9 @@
 
 ## Open questions about the spec
 
-None.
+- Should a log with two columns headed `part` be accepted if both are empty? It was before parts were
+  read, and a log without parts is to get the same answers. It's now refused, as for any other
+  repeated heading of a column that's used.
 
 ## Rules that must always hold
 
@@ -12,16 +14,21 @@ None.
    frame more than the label before it.
 3. A program's real length is its frame count times 1001/30000 seconds. It's rounded, to the nearest
    millisecond, only to be shown.
-4. A program is flagged exactly when its real length falls outside its slot's tolerance.
+4. A program is flagged exactly when its real length falls outside its slot's tolerance. For one in
+   parts, that's the exact sum of its parts, without the breaks.
 5. A producer's one report has all of their programs, and nobody else's, however their address is
-   cased. Each row of the log is one program, even if it repeats another.
+   cased. Every row counts once, toward one program: rows that have a part, and the same title and
+   slot, are one program, and a row with no part is one by itself, even if it repeats another.
 6. Nobody is mailed from a log or a schedule that has a mistake in it.
 7. A run mails no producer twice, and never says that a report was sent unless the relay accepted
    it. A producer whom the relay refuses doesn't keep the others from getting theirs.
 8. Nobody is mailed from a log with a row that's more than 12 hours over its slot, and no other row
-   is refused for its length.
+   is refused for its length. That judges each row alone, and never the sum of a program's parts.
 9. When reports are printed or mailed, every slot in the schedule is either named by the log or
    warned of, and never both.
+10. Nobody is mailed from a log where a program has a missing, repeated or overlapping part, or two
+    producers.
+11. A log without parts is checked and reported just as if there were no such thing as a part.
 
 ## Other rules
 
@@ -31,21 +38,26 @@ None.
   points are a length of zero.
 - A slot's length is clock time, and not a label. The tolerance applies on both sides, and a length
   that's exactly on its edge fits.
-- Two rows may name one slot. Each is checked against the whole of it, and they aren't added up. If
-  one of them goes missing, the other still names the slot, so there's no warning.
+- Two programs may name one slot. Each is checked against the whole of it, and they aren't added up.
+  If one of them goes missing, the other still names the slot, so there's no warning.
+- A row with no part never joins a program in parts, even one with its title and slot. Two showings
+  in parts need different titles or slots, or else their parts are repeats, even if they're `1 of 1`.
+- Only a program's own parts are compared for overlaps. A part may have a length of zero.
 - Half a millisecond is rounded up. A program that misses its tolerance by less than that is still
   flagged, though its rounded difference equals the tolerance.
 - A slot's length and its tolerance are each at most a day, with at most three decimals.
 - Space around a cell, the case of a heading and blank rows are ignored, even a blank row that's
-  short or above the header. Slot names match exactly.
-- An empty cell, a slot that's in the schedule twice and a log with no programs are mistakes. So is
-  a repeated heading, unless its column isn't used.
+  short or above the header. Slot names match exactly, and so do the titles of parts.
+- An empty cell other than a part, a slot that's in the schedule twice and a log with no programs
+  are mistakes. So is a repeated heading, unless its column isn't used.
 - A quoted cell may have line breaks. But if its row's cells also hold as many commas as it takes to
   separate a row, that's a mistake, since it's how two stray quotes hide the rows between them.
 - One mistake stops all of the mail, so the operator can mend it and run again without mailing
   anyone twice.
 - The log's mistakes are listed once the schedule has none. A row shows only its first mistake, and
-  its length is judged last. Nothing below a line of broken CSV is checked.
+  its part and then its length are judged last. Nothing below a line of broken CSV is checked.
+- Mistakes between parts are listed, in line order, once no row has one of its own. A program shows
+  only the first that applies: another producer, another total, a repeat, a missing part, an overlap.
 - Warnings are in the schedule's order, and come before any report is printed or mailed. They go by
   the whole log, whatever `--only` says. A run that exits with 1 or 2 gives none.
 - Addresses are ASCII. Two are one producer if they differ only in letter case, anywhere, in the log
@@ -53,7 +65,9 @@ None.
 - A producer is addressed and named as their first row spells it. There and in `--from`, the domain
   is put in lower case.
 - Every producer gets a report, flagged or not, as plain text and HTML. Its rows are in the log's
-  order. In plain text, a line break or a tab in a title shows as U+FFFD.
+  order, with a program in parts at its topmost row's place. In plain text, a line break or a tab in
+  a title shows as U+FFFD.
+- Each part's time is rounded by itself, so the times shown may not add up to the program's.
 - An `--only` address that isn't in the log stops the run before anything is mailed.
 - If the relay can't be reached, secured or signed in to, the remaining reports aren't tried. Nor is
   a busy one tried again: a single "try later" at connection ends the sending.
