@@ -62,8 +62,8 @@ fn Entry.cells(self) -> List<Text> {
   ]
 }
 
-fn Program.cells(self) -> List<Text> {
-  [@title, "{@producer}", @slot.name, "{@in_point}", "{@out_point}"]
+fn cells_of(shown: Program) -> List<Text> {
+  [shown.title, "{shown.producer}", shown.slot.name, "{shown.in_point()}", "{shown.out_point()}"]
 }
 
 test "each row becomes one program, whatever the order of the columns" (
@@ -78,8 +78,7 @@ test "each row becomes one program, whatever the order of the columns" (
     text.add("\n" + order.map(index => "\"{cells[index]}\"").join(","))
   }
 
-  expect parse(text, two_slots()).map(program => program.cells())
-    == entries.filter_map(entry => entry?.cells())
+  expect parse(text, two_slots()).map(cells_of) == entries.filter_map(entry => entry?.cells())
 }
 
 test "a repeat showing is a program of its own, even if its whole row is the same" {

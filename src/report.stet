@@ -2,7 +2,7 @@
 import markup
 import unicode
 import ./address { Address }
-import ./program_log { Program }
+import ./program { Program }
 import ./timecode { Label }
 import ./timing { Verdict, format_clock_time, format_seconds }
 
@@ -74,16 +74,16 @@ fn Column.cell(self, program: Program) -> Text {
     timing.parse_clock_time(result) is some(ms) and (ms * 30_000 - exact).abs() <= 15_000
   }
 
-  claim if self is :in_point { Label.parse(result) == program.in_point }
-  claim if self is :out_point { Label.parse(result) == program.out_point }
+  claim if self is :in_point { Label.parse(result) == program.in_point() }
+  claim if self is :out_point { Label.parse(result) == program.out_point() }
 
   real = timing.rounded_length(program.frames())
   match self {
     :title => program.title
     :result => result_word(program.verdict())
     :slot => program.slot.name
-    :in_point => "{program.in_point}"
-    :out_point => "{program.out_point}"
+    :in_point => "{program.in_point()}"
+    :out_point => "{program.out_point()}"
     :duration => "{Label.from_frames(program.frames())}"
     :frames => "{program.frames()}"
     :real => format_clock_time(real)

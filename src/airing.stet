@@ -1,0 +1,31 @@
+// What one row of the log says: a program went out between two points.
+import ./address { Address }
+import ./timecode { Frames, Label }
+import ./timing { Slot }
+
+// A stretch of air time with no break in it.
+pub data Span { in_point: Label, out_point: Label }
+
+pub fn Span.frames(self) -> Frames {
+  claim (@in_point.to_frames() + result) % timecode.frames_per_day == @out_point.to_frames()
+
+  timecode.frames_between(@in_point, @out_point)
+}
+
+// The real length, frames * 1001/30000 s, is at most 12 hours longer than the slot.
+pub spec fn Span.is_believable(self, slot: Slot) -> Bool {
+  @frames() * 1001 * 1000 <= (slot.length + 12 * 60 * 60 * 1000) * 30_000
+}
+
+// That limit catches every swap of points where the row and its slot are under six hours.
+pub proof fn a_swap_is_caught(span: Span, swapped: Span, slot: Slot) {
+  require swapped == Span { in_point: span.out_point, out_point: span.in_point }
+  require span.in_point != span.out_point
+
+  spec longest = 6 * 60 * 60 * 1000 - 1000
+  claim if timing.rounded_length(span.frames()) <= longest and slot.length <= longest {
+    not swapped.is_believable(slot)
+  }
+}
+
+pub data Airing { title: Text, producer: Address, slot: Slot, span: Span }
