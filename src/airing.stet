@@ -1,4 +1,4 @@
-// What one row of the log says: a program went out between two points.
+// What one row of the log says: a program, or one part of it, went out between two points.
 import ./address { Address }
 import ./timecode { Frames, Label }
 import ./timing { Slot }
@@ -28,4 +28,24 @@ pub proof fn a_swap_is_caught(span: Span, swapped: Span, slot: Slot) {
   }
 }
 
-pub data Airing { title: Text, producer: Address, slot: Slot, span: Span }
+pub const max_parts = 99
+
+pub data Part { number: Int, total: Int } where 1 <= number <= total <= max_parts
+
+pub Part is Shown {
+  fn text(self) -> Text { "{@number} of {@total}" }
+}
+
+// Reads a part only as `text` writes it, so with no leading zeros and no other spacing.
+pub fn Part.parse(text: Str) -> Part? {
+  claim if result is some(part) { part.text() == text }
+
+  (before, after) = text.cut_text(" of ")
+  number = try before.parse_digits(10)
+  total = try (try after).parse_digits(10)
+  if not (1 <= number <= total <= max_parts) { return none }
+  part = Part { number, total }
+  if part.text() == text { part } else { none }
+}
+
+pub data Airing { title: Text, producer: Address, slot: Slot, span: Span, part: Part? }

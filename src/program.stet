@@ -41,6 +41,6 @@ pub fn assemble(take rows: List<Airing>) -> List<Program> {
 }
 
 fn by_itself(take row: Airing) -> Program {
-  Airing { title, producer, slot, span } = take row
+  Airing { title, producer, slot, span, .. } = take row
   Program { title, producer, slot, parts: [span] }
 }

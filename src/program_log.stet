@@ -1,6 +1,6 @@
-// The day's log: a CSV file with the columns program, producer, slot, in and out.
+// The day's log: a CSV file with the columns program, producer, slot, in and out, and perhaps part.
 import ./address { Address }
-import ./airing { Airing, Span }
+import ./airing { Airing, Part, Span }
 import ./program { Program, assemble }
 import ./schedule { Schedule }
 import ./sheet { Row, Sheet }
@@ -25,7 +25,8 @@ fn parse_airings(text: Str, slots: Schedule) -> List<Airing> {
     every aired in result { aired.span.is_believable(aired.slot) }
   }
 
-  var log = Sheet.open(text, ["program", "producer", "slot", "in", "out"])
+  var log =
+    Sheet.open(text, ["program", "producer", "slot", "in", "out"], optional_columns: ["part"])
   var airings = List<Airing>()
   while log.next() {
     // The reader stays in step with the rows of `text`, as `next` requires.
@@ -73,6 +74,8 @@ spec fn is_written_in(aired: Airing, row: Row, slots: Schedule) -> Bool {
     and in_point == aired.span.in_point
     and parse_label(row, "out") returns out_point
     and out_point == aired.span.out_point
+    and parse_part(row) returns part
+    and part == aired.part
 }
 
 fn parse_airing(row: Row, slots: Schedule) -> Airing {
@@ -90,13 +93,14 @@ fn parse_airing(row: Row, slots: Schedule) -> Airing {
     Address.read(row.cell("producer")) else fail row.refuse("producer", "isn't a mail address")
   slot = slots.find(row.cell("slot")) else fail row.refuse("slot", "isn't in the schedule")
   span = Span { in_point: parse_label(row, "in"), out_point: parse_label(row, "out") }
+  part = parse_part(row)
   if slot.is_overrun_too_far(span.frames()) {
     fail sheet.BadRow {
       message: "this runs more than {timing.max_overrun_hours} hours over its slot, so in and out may be swapped",
     }
   }
 
-  Airing { title, producer, slot, span }
+  Airing { title, producer, slot, span, part }
 }
 
 fn parse_label(row: Row, column: Str) -> Label {
@@ -105,4 +109,11 @@ fn parse_label(row: Row, column: Str) -> Label {
 
   text = row.cell(column)
   Label.parse(text) catch e { fail row.refuse(column, e.message) }
+}
+
+fn parse_part(row: Row) -> Part? {
+  claim if succeeds { result?.text() == row.optional_cell("part") }
+
+  text = try row.optional_cell("part")
+  Part.parse(text) else fail row.refuse("part", "isn't a part, such as 2 of 3")
 }

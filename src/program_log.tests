@@ -85,3 +85,39 @@ test "a repeat showing is a program of its own, even if its whole row is the sam
   programs = parse_rows("News,ann@tv.example,hour,10:00:00;00,11:00:00;00\n".repeat(300))
   expect programs.size == 300 and programs.all(program => program == programs[0])
 }
+
+// Returns the log's mistakes, each with its line.
+fn mistakes_in(log: Str) -> List<Text> {
+  _ = parse(log, two_slots()) catch e {
+    return e.all.map(mistake => "{mistake.line}: {mistake.message}")
+  }
+
+  []
+}
+
+test "a part is checked after the out point, and before the row's length" {
+  log = """
+    part,program,producer,slot,in,out
+    2/3,A,ann@tv.example,hour,10:00:00;00,11:00:00;00
+    2/3,B,ann@tv.example,hour,10:00:00;00,11:01:00;00
+    0 of 1,C,ann@tv.example,hour,11:00:00;00,10:00:00;00
+    1 of 1,D,ann@tv.example,hour,11:00:00;00,10:00:00;00
+    """
+  expect mistakes_in(log) == [
+    `2: part "2/3" isn't a part, such as 2 of 3`,
+    `3: out "11:01:00;00" names a frame that drop-frame timecode skips`,
+    `4: part "0 of 1" isn't a part, such as 2 of 3`,
+    "5: this runs more than 12 hours over its slot, so in and out may be swapped",
+  ]
+}
+
+test "the part column's heading and cells may have space around them, and a cell may be empty" {
+  (cell, part) = each(("", ""), (" ", ""), ("\u{200b}", ""), (" 2 of 3\u{a0}", "2 of 3"))
+  log = "program,producer,slot,in,out, Part\nA,ann@tv.example,hour,10:00:00;00,11:00:00;00,{cell}"
+  expect parse_airings(log, two_slots()).map(aired => aired.part?.text() else "") == [part]
+}
+
+test "two part columns are a mistake, as two of any other column that's used are" {
+  repeated = mistakes_in("program,producer,slot,in,out,part,PART")
+  expect repeated.size == 1 and repeated == mistakes_in("program,producer,slot,in,out,out")
+}

@@ -24,6 +24,15 @@ pub fn Row.cell(self, column: Str) -> Text {
   text
 }
 
+// Returns none if the cell is empty, or the file has no such column.
+pub fn Row.optional_cell(self, column: Str) -> Text? {
+  claim result == if @names.has(column) and @cell(column) returns text { some(text) } else { none }
+
+  if not @names.has(column) { return none }
+  text = @trimmed(column)
+  if text.is_blank() { none } else { text }
+}
+
 pub fn Row.refuse(self, column: Str, reason: Str) -> BadRow {
   BadRow { message: "{column} \"{@trimmed(column)}\" {reason}" }
 }
@@ -42,7 +51,7 @@ pub type Sheet {
   names: List<Text>,
 }
 
-pub fn Sheet.open(text: Str, columns: [Str]) -> Sheet {
+pub fn Sheet.open(text: Str, columns: [Str], optional_columns: [Str] = []) -> Sheet {
   from text
   proved require columns.size > 0
   claim if succeeds {
@@ -54,7 +63,7 @@ pub fn Sheet.open(text: Str, columns: [Str]) -> Sheet {
 
   // csv's named reader would refuse a short blank row, or two unused columns with one name.
   var reader = csv.reader(text, ',')
-  names = read_header(edit reader, columns) catch csv.ParseError(e) {
+  names = read_header(edit reader, columns, optional_columns) catch csv.ParseError(e) {
     fail Mistakes { all: [broken_csv(e)] }
   }
 
@@ -115,8 +124,9 @@ fn runaway_quote(line: Int) -> Mistake {
   Mistake { line, message: "a quote runs on to a later line, and seems to hide a row" }
 }
 
-// Returns the names of the file's columns, which have each of `columns` once.
-fn read_header(edit reader: csv.Reader, columns: [Str]) -> List<Text> {
+// Returns the names of the file's columns, which have each of `columns` once, and each of
+// `optional_columns` at most once.
+fn read_header(edit reader: csv.Reader, columns: [Str], optional_columns: [Str]) -> List<Text> {
   proved require has_usual_settings(reader) and columns.size > 0
   claim if succeeds {
     has_usual_settings(reader)
@@ -125,7 +135,7 @@ fn read_header(edit reader: csv.Reader, columns: [Str]) -> List<Text> {
   }
 
   names: List<Text> = if next_filled_row(edit reader) { reader.row.map(column_name) } else { [] }
-  if columns.any(column => names.count(name => name == column) > 1) {
+  if (columns + optional_columns).any(column => names.count(name => name == column) > 1) {
     fail csv.ParseError { line: reader.line, kind: :duplicate_column }
   }
 
