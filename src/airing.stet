@@ -28,7 +28,7 @@ pub proof fn a_swap_is_caught(span: Span, swapped: Span, slot: Slot) {
   }
 }
 
-pub const max_parts = 99
+const max_parts = 99
 
 pub data Part { number: Int, total: Int } where 1 <= number <= total <= max_parts
 
@@ -48,4 +48,7 @@ pub fn Part.parse(text: Str) -> Part? {
   if part.text() == text { part } else { none }
 }
 
-pub data Airing { title: Text, producer: Address, slot: Slot, span: Span, part: Part? }
+pub data Airing { line: Int, title: Text, producer: Address, slot: Slot, span: Span, part: Part? }
+
+// A row with no part is the whole of its program.
+pub fn Airing.place(self) -> Part { @part else Part { number: 1, total: 1 } }

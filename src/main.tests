@@ -156,6 +156,41 @@ test "swapped points are a mistake, and stop all of the mail" with scenarios {
   })
 }
 
+test "a mistake between parts stops all of the mail" with scenarios {
+  (good, bad, mistake) = each(
+    (
+      "Night,ann@tv.example,18:00,3 of 3",
+      "Show,ann@tv.example,18:00,",
+      "2: part 3 of 3 is missing",
+    ),
+    ("3 of 3", "2 of 3", "4: this part repeats line 3"),
+    ("20:10:00;00", "20:07:29;29", "3: this part overlaps another, or is out of order"),
+    ("2 of 3", "2 of 4", "3: this part has a different total than line 2"),
+    (
+      "ann@tv.example,18:00,3",
+      "bob@tv.example,18:00,3",
+      "4: this part has a different producer than line 2",
+    ),
+    ("2 of 3", "2/3", `3: part "2/3" isn't a part, such as 2 of 3`),
+  )
+  log = """
+    program,producer,slot,part,in,out
+    Quiz Night,ann@tv.example,18:00,1 of 3,20:00:00;00,20:07:30;00
+    Quiz Night,ann@tv.example,18:00,2 of 3,20:10:00;00,20:17:00;02
+    Quiz Night,ann@tv.example,18:00,3 of 3,20:20:00;00,20:27:30;00
+    The Long Read,cy@tv.example,19:00,,19:00:00;00,20:00:00;00
+    """
+  with_example_day(() => {
+    since = checkpoint()
+    write_file("log", log.replace(good, bad))
+    refusal = CommandResult { exit_code: 1, stderr: "runtimes: log:{mistake}\n" }
+    expect run_command("check log slots") == refusal
+    expect send() == refusal
+    expect send("--only cy@tv.example") == refusal
+    expect since.outgoing_calls("MAIL").is_empty()
+  })
+}
+
 test "a program may run exactly 12 hours over its slot, whatever the tolerance" with scenarios {
   with_example_day(() => {
     write_file(

@@ -1,6 +1,7 @@
 // A program, and how it's put together from the log's rows.
 import ./address { Address }
-import ./airing { Airing, Span }
+import ./airing { Airing, Part, Span }
+import ./sheet { Mistake, Mistakes }
 import ./timecode { Frames, Label }
 import ./timing { Slot, Verdict }
 
@@ -34,13 +35,100 @@ pub spec fn Program.is_believable(self) -> Bool {
   every part in @parts { part.is_believable(@slot) }
 }
 
+// Each program is at the place of its topmost row.
 pub fn assemble(take rows: List<Airing>) -> List<Program> {
-  var programs = List<Program>()
-  for row in take rows { programs.push(by_itself(row)) }
+  var unjoined = rows.filter(row => row.part is not none).group_by(row => (row.title, row.slot))
+  var programs = List<Program>(), mistakes = List<Mistake>()
+  for row in take rows {
+    if row.part is none {
+      programs.push(by_itself(row))
+    } else if unjoined.swap_remove((row.title, row.slot)) is some(own) {
+      programs.push(join(own)) catch e { mistakes.push(e) }
+    }
+  }
+
+  if not mistakes.is_empty() {
+    fail Mistakes { all: mistakes.sorted_by(mistake => mistake.line) }
+  }
+
   programs
 }
 
 fn by_itself(take row: Airing) -> Program {
   Airing { title, producer, slot, span, .. } = take row
   Program { title, producer, slot, parts: [span] }
+}
+
+// `rows` are all of one program's, in the log's order. It fails with the first mistake that
+// applies.
+fn join(rows: [Airing]) -> Program {
+  first = rows[0]
+  check_agreement(rows)
+  check_no_repeats(rows)
+  ordered = rows.sorted_by(row => row.place().number)
+  if lowest_missing(ordered, first.place().total) is some(part) {
+    fail Mistake { line: first.line, message: "part {part} is missing" }
+  }
+
+  parts = ordered.map(row => row.span)
+  if first_out_of_order(parts) is some(index) {
+    fail Mistake {
+      line: ordered[index].line,
+      message: "this part overlaps another, or is out of order",
+    }
+  }
+
+  Program { title: first.title, producer: first.producer, slot: first.slot, parts }
+}
+
+fn check_agreement(rows: [Airing]) {
+  first = rows[0]
+  person = first.producer.person()
+  if rows.first_where(row => row.producer.person() != person) is some(row) {
+    fail Mistake {
+      line: row.line,
+      message: "this part has a different producer than line {first.line}",
+    }
+  }
+
+  if rows.first_where(row => row.place().total != first.place().total) is some(row) {
+    fail Mistake {
+      line: row.line,
+      message: "this part has a different total than line {first.line}",
+    }
+  }
+}
+
+// There are only 99 numbers, so this ends by the hundredth row, however many there are.
+fn check_no_repeats(rows: [Airing]) {
+  for index, row in rows {
+    if rows[..index].first_where(above => above.place().number == row.place().number)
+        is some(above) {
+      fail Mistake { line: row.line, message: "this part repeats line {above.line}" }
+    }
+  }
+}
+
+// `ordered` is sorted by number, and has no repeats.
+fn lowest_missing(ordered: [Airing], total: Int) -> Part? {
+  for index in 0..total {
+    if index == ordered.size or ordered[index].place().number != index + 1 {
+      return Part { number: index + 1, total }
+    }
+  }
+
+  none
+}
+
+// Goes forward through each break and part, until a break is too long or a whole day has gone by.
+fn first_out_of_order(parts: [Span]) -> Int? {
+  var elapsed = 0, at = parts[0].in_point
+  for index, part in parts {
+    gap = timecode.frames_between(at, part.in_point)
+    elapsed += gap + part.frames()
+    if timing.is_too_long_for_a_break(gap) or elapsed >= timecode.frames_per_day { return index }
+    at = part.out_point
+  }
+
+  none
 }

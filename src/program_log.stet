@@ -35,7 +35,7 @@ fn parse_airings(text: Str, slots: Schedule) -> List<Airing> {
       airings.size == log.rows_read and are_first_rows(airings, text, slots)
     }
 
-    airings.push(parse_airing(log.row(), slots)) catch e { log.reject(e) }
+    airings.push(parse_airing(log.row(), log.line(), slots)) catch e { log.reject(e) }
   }
 
   airings
@@ -58,7 +58,9 @@ pub spec fn names_slot(programs: [Program], entry: schedule.Entry) -> Bool {
 spec fn are_first_rows(airings: [Airing], text: Str, slots: Schedule) -> Bool {
   every i in 0..airings.size {
     any row: Row {
-      row.is_at(text, i) and parse_airing(row, slots) returns aired and aired == airings[i]
+      row.is_at(text, i)
+        and parse_airing(row, airings[i].line, slots) returns aired
+        and aired == airings[i]
     }
   }
 }
@@ -78,7 +80,7 @@ spec fn is_written_in(aired: Airing, row: Row, slots: Schedule) -> Bool {
     and part == aired.part
 }
 
-fn parse_airing(row: Row, slots: Schedule) -> Airing {
+fn parse_airing(row: Row, line: Int, slots: Schedule) -> Airing {
   claim if succeeds {
     is_written_in(result, row, slots) and result.span.is_believable(result.slot)
   }
@@ -100,7 +102,7 @@ fn parse_airing(row: Row, slots: Schedule) -> Airing {
     }
   }
 
-  Airing { title, producer, slot, span, part }
+  Airing { line, title, producer, slot, span, part }
 }
 
 fn parse_label(row: Row, column: Str) -> Label {

@@ -45,6 +45,14 @@ fn Slot.excess_ticks(self, frames: Frames) -> Int {
   frames * ticks_per_frame - @length * ticks_per_ms
 }
 
+// Labels can't tell a part that starts too early from one on the next day, so a break that's longer
+// than this is taken for an overlap.
+const max_break_hours = 12
+
+pub fn is_too_long_for_a_break(frames: Frames) -> Bool {
+  frames * ticks_per_frame > max_break_hours * ms_per_hour * ticks_per_ms
+}
+
 // Nobody is told that a program fits beside figures that say it doesn't, or is flagged beside
 // figures that are inside the tolerance. Only on the very edge can the figures go either way.
 pub proof fn verdict_agrees_with_what_is_shown(slot: Slot, frames: Frames) {
