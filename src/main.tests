@@ -156,6 +156,55 @@ test "swapped points are a mistake, and stop all of the mail" with scenarios {
   })
 }
 
+test "a program in parts is printed, counted and mailed as one" with scenarios {
+  printed = """
+    To Ann@tv.example: 1 of 2 programs flagged.
+
+                                  Label        Label        Label                True elapsed         Slot  Difference  Tolerance
+    Program        Result  Slot   in           out          duration     Frames          time       length   (seconds)  (seconds)
+    Quiz Night     ok      20:00  20:00:00;00  20:27:30;00  00:21:59;28   39560   0:21:59.985  0:22:00.000      -0.015      2.000
+    - part 1 of 3                 20:00:00;00  20:07:30;00  00:07:30;00   13486   0:07:29.983
+    - part 2 of 3                 20:10:00;00  20:17:00;02  00:07:00;02   12588   0:07:00.020
+    - part 3 of 3                 20:20:00;00  20:27:30;00  00:07:30;00   13486   0:07:29.983
+    Trailer        UNDER   20:18  20:18:00;02  20:18:20;02  00:00:20;00     600   0:00:20.020  0:00:30.000      -9.980      1.000
+
+    Labels are drop-frame timecode, which skips some frame numbers and isn't clock time.
+    True elapsed time is the frame count times 1001/30000 seconds.
+    Times are rounded to the millisecond here, but OVER and UNDER go by the exact time.
+    A program in parts is the exact sum of its parts, without the breaks.
+
+    To bob@tv.example: 0 of 1 program flagged.
+
+                              Label        Label        Label                True elapsed         Slot  Difference  Tolerance
+    Program    Result  Slot   in           out          duration     Frames          time       length   (seconds)  (seconds)
+    Headlines  ok      20:08  20:08:00;02  20:09:00;02  00:00:59;28    1798   0:00:59.993  0:01:00.000      -0.007      0.500
+
+    Labels are drop-frame timecode, which skips some frame numbers and isn't clock time.
+    True elapsed time is the frame count times 1001/30000 seconds.
+    Times are rounded to the millisecond here, but OVER and UNDER go by the exact time.
+
+
+    """
+  with_example_day(() => {
+    write_file("log", samples.log_in_parts_csv)
+    write_file("slots", samples.schedule_in_parts_csv)
+    expect run_command("check log slots") == CommandResult { stdout: printed }
+
+    since = checkpoint()
+    expect send() == CommandResult {
+      stdout: """
+        Ann@tv.example: sent, 1 of 2 programs flagged
+        bob@tv.example: sent, 0 of 1 program flagged
+
+        """,
+    }
+
+    mail = since.outgoing_calls("MAIL")[0]
+    expect mail.header("subject") == "Run-time report: 1 of 2 programs flagged"
+    expect mail.body.replace("\r\n", "\n").contains(printed.lines()[2..14].join("\n"))
+  })
+}
+
 test "a mistake between parts stops all of the mail" with scenarios {
   (good, bad, mistake) = each(
     (

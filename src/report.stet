@@ -2,6 +2,7 @@
 import markup
 import unicode
 import ./address { Address }
+import ./airing { Part }
 import ./program { Program }
 import ./timecode { Label }
 import ./timing { Verdict, format_clock_time, format_seconds }
@@ -93,6 +94,30 @@ fn Column.cell(self, program: Program) -> Text {
   }
 }
 
+fn Column.part_cell(self, program: Program, index: Int) -> Text {
+  span = program.parts[index]
+  match self {
+    :title => "- part {Part { number: index + 1, total: program.parts.size }}"
+    :in_point => "{span.in_point}"
+    :out_point => "{span.out_point}"
+    :duration => "{Label.from_frames(span.frames())}"
+    :frames => "{span.frames()}"
+    :real => format_clock_time(timing.rounded_length(span.frames()))
+    :result | :slot | :allotted | :difference | :tolerance => ""
+  }
+}
+
+fn has_part_lines(program: Program) -> Bool { program.parts.size > 1 }
+
+// The cells of each line below the program's own.
+fn part_lines(program: Program) -> List<List<Text>> {
+  if not has_part_lines(program) { return [] }
+  List.filled_by(
+    program.parts.size,
+    index => Column.all.map(column => column.part_cell(program, index)),
+  )
+}
+
 table result_word(verdict: Verdict) -> Str {
   :under => "UNDER"
   :fits  => "ok"
@@ -107,27 +132,36 @@ fn format_difference(real: timing.Millis, allotted: timing.Millis) -> Text {
   }
 }
 
-const explanation = """
+const about_labels = """
   Labels are drop-frame timecode, which skips some frame numbers and isn't clock time.
   True elapsed time is the frame count times 1001/30000 seconds.
   Times are rounded to the millisecond here, but OVER and UNDER go by the exact time.
   """
+
+const about_parts = "A program in parts is the exact sum of its parts, without the breaks."
+
+fn Report.explanation(self) -> Text {
+  if @programs.any(has_part_lines) { "{about_labels}\n{about_parts}" } else { about_labels }
+}
 
 pub fn Report.plain_text(self) -> Text {
   var rows: List<List<Text>> = [
     Column.all.map(column => copy column.group),
     Column.all.map(column => copy column.heading),
   ]
-  for program in @programs { rows.push(Column.all.map(column => column.cell(program))) }
+  for program in @programs {
+    rows.push(Column.all.map(column => column.cell(program)))
+    rows.append(part_lines(program))
+  }
 
   grid = unicode.format_table(rows, Column.all.map(column => column.align))
-  "{@summary()}.\n\n{grid}\n{explanation}\n"
+  "{@summary()}.\n\n{grid}\n{@explanation()}\n"
 }
 
 // Most mail programs show plain text in a proportional font, which would jumble its columns.
 pub fn Report.html(self) -> Html {
   headings = Column.all.map(column => column.html_heading())
-  rows = @programs.map(html_row)
+  rows = @programs.map(html_lines)
   """
     <!doctype html>
     <meta charset="utf-8">
@@ -137,7 +171,7 @@ pub fn Report.html(self) -> Html {
     <tr>{headings}</tr>
     {rows}
     </table>
-    <p>{explanation}</p>
+    <p>{@explanation()}</p>
     </body>
     """
 }
@@ -146,15 +180,19 @@ fn Column.html_heading(self) -> Html {
   "<th align='{@align.name}' valign='bottom'>{@group}<br>{@heading}</th>"
 }
 
-fn Column.html_cell(self, program: Program) -> Html {
-  "<td align='{@align.name}'>{@cell(program)}</td>"
+fn Column.html_cell(self, text: Str) -> Html { "<td align='{@align.name}'>{text}</td>" }
+
+fn html_lines(program: Program) -> Html {
+  cells = Column.all.map(column => column.html_cell(column.cell(program)))
+  parts = part_lines(program).map(html_part_line)
+  if program.is_flagged() {
+    "<tr style='background: #fde2e0; color: #7a1008'>{cells}</tr>\n{parts}"
+  } else {
+    "<tr>{cells}</tr>\n{parts}"
+  }
 }
 
-fn html_row(program: Program) -> Html {
-  cells = Column.all.map(column => column.html_cell(program))
-  if program.is_flagged() {
-    "<tr style='background: #fde2e0; color: #7a1008'>{cells}</tr>\n"
-  } else {
-    "<tr>{cells}</tr>\n"
-  }
+fn html_part_line(texts: [Text]) -> Html {
+  cells = Column.all.map(column => column.html_cell(texts[Int(column)]))
+  "<tr>{cells}</tr>\n"
 }

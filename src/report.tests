@@ -1,4 +1,6 @@
+import ./program_log
 import ./samples
+import ./schedule { Schedule }
 
 test "each producer has one report, with their own programs in the log's order" {
   expect samples.reports()
@@ -103,4 +105,56 @@ test "a title can't add markup" {
   var own = copy samples.reports()[1]
   own.programs[0].title = "<b>Q&A"
   expect html_rows(own)[1].contains(">&lt;b&gt;Q&amp;A<")
+}
+
+// One of its parts crosses midnight, and so does one of its breaks.
+fn report_in_parts() -> Report {
+  log = """
+    program,producer,slot,part,in,out
+    Late Film,cy@tv.example,23:50,1 of 2,23:50:00;00,00:00:01;03
+    Late Film,cy@tv.example,23:50,2 of 2,00:00:01;03,00:10:02;06
+    The Match,cy@tv.example,22:55,1 of 2,22:55:00;02,23:55:00;02
+    The Match,cy@tv.example,22:55,2 of 2,00:15:00;02,01:15:00;02
+    """
+  slots = Schedule.parse("slot,length,tolerance\n22:55,1:00:00,5\n23:50,0:20:02.201,0")
+  by_producer(program_log.parse(log, slots))[0]
+}
+
+test "each part has a line below its program's, which goes by the exact sum" {
+  expect report_in_parts().plain_text() == """
+    1 of 2 programs flagged.
+
+                                  Label        Label        Label                True elapsed         Slot  Difference  Tolerance
+    Program        Result  Slot   in           out          duration     Frames          time       length   (seconds)  (seconds)
+    Late Film      ok      23:50  23:50:00;00  00:10:02;06  00:20:02;06   36030   0:20:02.201  0:20:02.201      +0.000      0.000
+    - part 1 of 2                 23:50:00;00  00:00:01;03  00:10:01;03   18015   0:10:01.101
+    - part 2 of 2                 00:00:01;03  00:10:02;06  00:10:01;03   18015   0:10:01.101
+    The Match      OVER    22:55  22:55:00;02  01:15:00;02  02:00:00;00  215784   1:59:59.993  1:00:00.000   +3599.993      5.000
+    - part 1 of 2                 22:55:00;02  23:55:00;02  01:00:00;00  107892   0:59:59.996
+    - part 2 of 2                 00:15:00;02  01:15:00;02  01:00:00;00  107892   0:59:59.996
+
+    Labels are drop-frame timecode, which skips some frame numbers and isn't clock time.
+    True elapsed time is the frame count times 1001/30000 seconds.
+    Times are rounded to the millisecond here, but OVER and UNDER go by the exact time.
+    A program in parts is the exact sum of its parts, without the breaks.
+
+    """
+}
+
+test "the HTML has the same part lines, and colors only a flagged program's own" {
+  own = report_in_parts()
+  rows = html_rows(own)[1..]
+  expect rows.map(row => row.starts_with("<tr style=")) == [false, false, false, true, false, false]
+  expect rows.map(row => html_cells(row, "</td>").join(" ").words().list().join(" "))
+    == own.plain_text().lines()[4..10].map(line => line.words().list().join(" "))
+  expect html_cells(rows[5], "</td>").join("|")
+    == "- part 2 of 2|||00:15:00;02|01:15:00;02|01:00:00;00|107892|0:59:59.996|||"
+  expect own.html().text().contains("exact time.\n{about_parts}</p>")
+}
+
+test "1 of 1 is reported just as a row with no part is" {
+  log = samples.log_csv.replace("\n", ",1 of 1\n").replace("out,1 of 1", "out,part")
+  reports = by_producer(program_log.parse(log, Schedule.parse(samples.schedule_csv)))
+  expect reports.map(own => own.plain_text() + own.html().text())
+    == samples.reports().map(own => own.plain_text() + own.html().text())
 }

@@ -6,6 +6,10 @@ import ./schedule { Schedule }
 pub const log_csv: Str = embed "../example/log.csv"
 pub const schedule_csv: Str = embed "../example/schedule.csv"
 
+// An evening on which one of ann's programs airs in three parts.
+pub const log_in_parts_csv: Str = embed "../example/log_in_parts.csv"
+pub const schedule_in_parts_csv: Str = embed "../example/schedule_in_parts.csv"
+
 // Returns the reports for ann, bob and cy.
 pub fn reports() -> List<Report> {
   programs = program_log.parse(log_csv, Schedule.parse(schedule_csv)) catch _ {
