@@ -19,9 +19,13 @@ pub fn by_producer(programs: [Program]) -> List<Report> {
 
   claim is_one_each(result)
 
-  programs
-    .group_by(program => program.producer.person())
-    .map((_, own) => Report { producer: own[0].producer, programs: own })
+  groups = programs.group_by(program => program.producer.person())
+  var reports = List<Report>()
+  for _, own in take groups {
+    reports.push(Report { producer: own[0].producer, programs: own })
+  }
+
+  reports
 }
 
 // It has all of its producer's programs in the log's order, and nobody else's, and it's addressed
@@ -78,7 +82,6 @@ fn Column.cell(self, program: Program) -> Text {
   claim if self is :in_point { Label.parse(result) == program.in_point() }
   claim if self is :out_point { Label.parse(result) == program.out_point() }
 
-  real = timing.rounded_length(program.frames())
   match self {
     :title => program.title
     :result => result_word(program.verdict())
@@ -87,9 +90,9 @@ fn Column.cell(self, program: Program) -> Text {
     :out_point => "{program.out_point()}"
     :duration => "{Label.from_frames(program.frames())}"
     :frames => "{program.frames()}"
-    :real => format_clock_time(real)
+    :real => format_clock_time(timing.rounded_length(program.frames()))
     :allotted => format_clock_time(program.slot.length)
-    :difference => format_difference(real, program.slot.length)
+    :difference => format_difference(timing.rounded_length(program.frames()), program.slot.length)
     :tolerance => format_seconds(program.slot.tolerance)
   }
 }
