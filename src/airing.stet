@@ -12,6 +12,10 @@ pub fn Span.frames(self) -> Frames {
   timecode.frames_between(@in_point, @out_point)
 }
 
+pub spec fn Span.has_frame(self, frame: Label) -> Bool {
+  timecode.frames_between(@in_point, frame) < @frames()
+}
+
 // The real length, frames * 1001/30000 s, is at most 12 hours longer than the slot.
 pub spec fn Span.is_believable(self, slot: Slot) -> Bool {
   @frames() * 1001 * 1000 <= (slot.length + 12 * 60 * 60 * 1000) * 30_000
@@ -52,3 +56,7 @@ pub data Airing { line: Int, title: Text, producer: Address, slot: Slot, span: S
 
 // A row with no part is the whole of its program.
 pub fn Airing.place(self) -> Part { @part else Part { number: 1, total: 1 } }
+
+pub spec fn Airing.is_part_of(self, title: Str, slot: Slot) -> Bool {
+  @part is not none and @title == title and @slot == slot
+}

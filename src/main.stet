@@ -69,6 +69,14 @@ claim before Relay.deliver(_, _, _, _) {
   }
 }
 
+// Nobody is mailed from a log where a program has a missing, repeated or overlapping part, or two
+// producers.
+claim before Relay.deliver(_, _, _, _) {
+  any program_log.parse(text, slots) returned _ {
+    program_log.has_only_complete_programs(text, slots)
+  }
+}
+
 // Each message is written from its recipient's report, which has all of their programs in the log,
 // and nobody else's.
 claim before Relay.deliver(_, _, to, message) {

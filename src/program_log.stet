@@ -1,18 +1,27 @@
 // The day's log: a CSV file with the columns program, producer, slot, in and out, and perhaps part.
 import ./address { Address }
 import ./airing { Airing, Part, Span }
-import ./program { Program, assemble }
+import ./program { Program, are_all_complete, are_programs_of, assemble }
 import ./schedule { Schedule }
 import ./sheet { Row, Sheet }
 import ./timecode { Label }
 import ./timing
 
 pub fn parse(text: Str, slots: Schedule) -> List<Program> {
+  claim succeeds == has_only_complete_programs(text, slots)
+  claim if succeeds {
+    parse_airings(text, slots) returns rows and are_programs_of(result, rows)
+  }
+
   claim if succeeds {
     every program in result { program.is_believable() }
   }
 
   assemble(parse_airings(text, slots))
+}
+
+pub spec fn has_only_complete_programs(text: Str, slots: Schedule) -> Bool {
+  parse_airings(text, slots) returns rows and are_all_complete(rows)
 }
 
 fn parse_airings(text: Str, slots: Schedule) -> List<Airing> {

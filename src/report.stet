@@ -79,8 +79,8 @@ fn Column.cell(self, program: Program) -> Text {
     timing.parse_clock_time(result) is some(ms) and (ms * 30_000 - exact).abs() <= 15_000
   }
 
-  claim if self is :in_point { Label.parse(result) == program.in_point() }
-  claim if self is :out_point { Label.parse(result) == program.out_point() }
+  claim if self is :in_point { Label.parse(result) == program.parts.first()?.in_point }
+  claim if self is :out_point { Label.parse(result) == program.parts.last()?.out_point }
 
   match self {
     :title => program.title
@@ -98,6 +98,17 @@ fn Column.cell(self, program: Program) -> Text {
 }
 
 fn Column.part_cell(self, program: Program, index: Int) -> Text {
+  proved require 0 <= index < program.parts.size
+
+  spec aired = program.parts[index]
+  claim if self is :real {
+    timing.parse_clock_time(result) is some(ms)
+      and (ms * 30_000 - aired.frames() * 1001 * 1000).abs() <= 15_000
+  }
+
+  claim if self is :in_point { Label.parse(result) == aired.in_point }
+  claim if self is :out_point { Label.parse(result) == aired.out_point }
+
   span = program.parts[index]
   match self {
     :title => "- part {Part { number: index + 1, total: program.parts.size }}"

@@ -26,7 +26,8 @@ pub fn Row.cell(self, column: Str) -> Text {
 
 // Returns none if the cell is empty, or the file has no such column.
 pub fn Row.optional_cell(self, column: Str) -> Text? {
-  claim result == if @names.has(column) and @cell(column) returns text { some(text) } else { none }
+  claim if result is some(text) { @cell(column) == text }
+  claim if @names.has(column) and @cell(column) returns text { result == text }
 
   if not @names.has(column) { return none }
   text = @trimmed(column)
