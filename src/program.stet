@@ -82,8 +82,7 @@ fn by_itself(take row: Airing) -> Program {
   Program { title, producer, slot, parts: [span] }
 }
 
-// `rows` are all of one program's, in the log's order. It fails with the first mistake that
-// applies.
+// Takes all of one program's rows, in the log's order. Fails with the first mistake that applies.
 fn join(rows: [Airing]) -> Program {
   proved require rows.size > 0
   claim succeeds == is_complete(rows)
@@ -94,8 +93,9 @@ fn join(rows: [Airing]) -> Program {
   check_no_repeats(rows)
   ordered = by_number(rows)
   parts = ordered.map(row => row.span)
+
+  // With no repeats, each row is the one that was found for its number.
   prove every row in rows { ordered[row.place().number - 1] == row }
-  prove every row in rows { parts[row.place().number - 1] == row.span }
   if first_out_of_order(parts) is some(index) {
     fail Mistake {
       line: ordered[index].line,
@@ -103,12 +103,6 @@ fn join(rows: [Airing]) -> Program {
     }
   }
 
-  prove every opening in rows {
-    if opening.place().number == 1 { parts[0] == opening.span }
-  }
-
-  prove every row in rows { is_in_order(parts, row.place().number - 1) }
-  prove aired_in_order(rows)
   Program { title: first.title, producer: first.producer, slot: first.slot, parts }
 }
 
