@@ -51,6 +51,7 @@ Both are CSV in UTF-8, with a header row. Columns may be in any order, and other
 | | `producer` | one mail address. Those that differ only in letter case are one producer |
 | | `slot` | the name of a slot in the schedule |
 | | `in`, `out` | labels, as `HH:MM:SS;FF`. The out point is the first frame after the program, and may be past midnight |
+| | `part` | `N of M`, such as `2 of 3`, or nothing. The column may be left out |
 | schedule | `slot` | a name |
 | | `length` | clock time, as `0:29:30` or `0:29:30.500` |
 | | `tolerance` | seconds either way, as `2` or `0.5` |
@@ -67,21 +68,62 @@ may really have been dropped, so that changes no report, no mail and no exit cod
 
 NOTES.md has the smaller rules.
 
+## Programs in parts
+
+A show with breaks is logged with a row for each part. Rows that have a part, and exactly the same
+title and slot, are one program, wherever they are in the log. A row with no part is a program by
+itself. The length that's checked is the exact sum of the parts, without the breaks.
+
+    tmp/main check example/log_in_parts.csv example/schedule_in_parts.csv
+
+The first report begins:
+
+    To Ann@tv.example: 1 of 2 programs flagged.
+
+                                  Label        Label        Label                True elapsed         Slot  Difference  Tolerance
+    Program        Result  Slot   in           out          duration     Frames          time       length   (seconds)  (seconds)
+    Quiz Night     ok      20:00  20:00:00;00  20:27:30;00  00:21:59;28   39560   0:21:59.985  0:22:00.000      -0.015      2.000
+    - part 1 of 3                 20:00:00;00  20:07:30;00  00:07:30;00   13486   0:07:29.983
+    - part 2 of 3                 20:10:00;00  20:17:00;02  00:07:00;02   12588   0:07:00.020
+    - part 3 of 3                 20:20:00;00  20:27:30;00  00:07:30;00   13486   0:07:29.983
+    Trailer        UNDER   20:18  20:18:00;02  20:18:20;02  00:00:20;00     600   0:00:20.020  0:00:30.000      -9.980      1.000
+
+These are the limits. A log that breaks one has a mistake, and nobody is mailed.
+
+- A part is written exactly as `N of M`, with no leading zeros, and 1 ≤ N ≤ M ≤ 99.
+- A program's parts have one producer and one M, and each N from 1 to M is there once.
+- Parts air in the order of N. A break runs forward from one part's out to the next one's in, and
+  lasts from nothing to 12 hours of exact real time. So a part that starts even a frame before the
+  previous one has ended is refused.
+- The last part ends less than a full day of labels after part 1 starts.
+
+A part or a break may cross midnight, and another program may air in a break. The limit of 12 hours
+over the slot judges each row alone, and never the sum.
+
 ## What's proved, and what's only tested
 
 Proved for every input, of the files:
 
-- If a log is accepted, each row that isn't blank became one program, in the same order, with that
-  row's title, producer, slot and points. Each row of an accepted schedule became one slot, and a
-  program gets the slot that it names. So a file with a refused row is refused as a whole. That a
+- If a log is accepted, each row that isn't blank was read once, in the same order, with that row's
+  title, producer, slot, points and part. Each row of an accepted schedule became one slot, and a
+  row gets the slot that it names. So a file with a refused row is refused as a whole. That a
   good file is accepted, how a heading's case and spaces are ignored, and how mistakes are worded,
   are only tested. So is catching stray quotes that join several lines into one row.
 - A row whose cells are all good is refused exactly when it's more than 12 hours over its slot, and
-  nobody is mailed from a log that has one. That catches every swap of in and out where the program
+  nobody is mailed from a log that has one. That catches every swap of in and out where the row
   and its slot are each at most 5:59:59.
+- Every row counts once, toward one program, which is at its topmost row's place and has that row's
+  title, producer and slot. Rows share a program exactly when they have a part, and the same title
+  and slot.
+- Once every row has been read, a log is refused exactly when a program has two producers, two
+  totals, or a part that's repeated, missing or out of order by the limits above. Nobody is mailed
+  from such a log, and no frame is in two parts of an accepted program. Which mistake is shown, and
+  its words, line and order, are only tested.
 - A cell is accepted as a label exactly when it's written as one, is in range and doesn't name a
   skipped frame, and it's read as the digits say. Reading addresses, slot lengths and tolerances is
-  only tested, except that a time in the report's own format reads back the same.
+  only tested, except that a time in the report's own format reads back the same. That a part is
+  written exactly as `N of M` is checked on every call, and that each such part is accepted is only
+  tested, with all of them.
 - Before any report is printed or mailed, each slot in the schedule is either named by the log or
   warned of, and never both. A run that's stopped by its files or its options warns of none. The
   warnings' words, line numbers and order are only tested.
@@ -90,12 +132,14 @@ Of the lengths and the reports:
 
 - A frame count converts to a label and back to the same count. 00:00:00;00 is frame 0, and each
   label counts one more than the one before it.
-- A program's frame count leads from its in point to its out point, even across midnight.
+- A row's frame count leads from its in point to its out point, even across midnight. A program's is
+  the sum of its rows', and is less than a day's.
 - A program is flagged, and its result says OVER or UNDER, exactly when frames × 1001/30000 seconds
   is outside its slot's tolerance on that side.
 - Its cell for true elapsed time reads back as that length, to the nearest millisecond, and those
-  for its points read back as its labels. The other cells, the headings, the count of flagged
-  programs and putting the cells into the text and HTML tables are only tested.
+  for its points read back as its first part's in and its last part's out. Each part's cells read
+  back as its own time and points. The other cells, the headings, the count of flagged programs,
+  which parts get a line and putting the cells into the text and HTML tables are only tested.
 
 Of the mail:
 
@@ -120,7 +164,9 @@ scripted server that refuses, dawdles, stalls and hangs up, and a real one with 
 The command line, opening the files, stopping at a signal and the other exit codes are only tested
 too. So is the whole path from the files to the printed reports: over 50,000 random programs on the
 edges of their tolerances, some of them repeats, and with their addresses in any case, are compared
-with an independent model. It isn't proved that the program never panics.
+with an independent model. So are the reports and the mistakes for over 10,000 programs in parts,
+shuffled, some of them damaged and some on the edges of the limits. It isn't proved that the program
+never panics.
 
 Checked at run time: it reads only the files, and connects only to the relay, that its command line
 names.
