@@ -2,9 +2,12 @@
 
 ## Open questions about the spec
 
-- Should a log with two columns headed `part` be accepted if both are empty? It was before parts were
-  read, and a log without parts is to get the same answers. It's now refused, as for any other
-  repeated heading of a column that's used.
+- Should a report be tried again if the connection broke or timed out after the relay had all of it?
+  The ticket on retries names those faults, but the relay may have delivered it, and rule 7 says that
+  nobody is mailed twice. So it isn't, and its line still says "may or may not have been sent".
+- Should a TLS handshake that the relay cuts off be tried again? The TLS library gives one error for
+  a relay that hangs up, one that rejects the handshake and one that doesn't speak TLS. All three are
+  tried again, so `--security tls` on the wrong port uses up the retries.
 
 ## Rules that must always hold
 
@@ -21,7 +24,8 @@
    slot, are one program, and a row with no part is one by itself, even if it repeats another.
 6. Nobody is mailed from a log or a schedule that has a mistake in it.
 7. A run mails no producer twice, and never says that a report was sent unless the relay accepted
-   it. A producer whom the relay refuses doesn't keep the others from getting theirs.
+   it. So a report that the relay may have is never tried again. A producer whom the relay refuses
+   doesn't keep the others from getting theirs.
 8. Nobody is mailed from a log with a row that's more than 12 hours over its slot, and no other row
    is refused for its length. That judges each row alone, and never the sum of a program's parts.
 9. When reports are printed or mailed, every slot in the schedule is either named by the log or
@@ -29,6 +33,9 @@
 10. Nobody is mailed from a log where a program has a missing, repeated or overlapping part, or two
     producers.
 11. A log without parts is checked and reported just as if there were no such thing as a part.
+12. With `--retries N`, no report is tried more than N + 1 times, or again after a 5xx answer.
+13. Every producer who was meant to be mailed gets exactly one line about their report.
+14. Without `--retries`, there's one round of sending, and no wait.
 
 ## Other rules
 
@@ -49,7 +56,8 @@
 - Space around a cell, the case of a heading and blank rows are ignored, even a blank row that's
   short or above the header. Slot names match exactly, and so do the titles of parts.
 - An empty cell other than a part, a slot that's in the schedule twice and a log with no programs
-  are mistakes. So is a repeated heading, unless its column isn't used.
+  are mistakes. So is a repeated heading, unless its column isn't used. Two columns headed `part`
+  are a mistake even if both are empty.
 - A quoted cell may have line breaks. But if its row's cells also hold as many commas as it takes to
   separate a row, that's a mistake, since it's how two stray quotes hide the rows between them.
 - One mistake stops all of the mail, so the operator can mend it and run again without mailing
@@ -69,12 +77,22 @@
   a title shows as U+FFFD.
 - Each part's time is rounded by itself, so the times shown may not add up to the program's.
 - An `--only` address that isn't in the log stops the run before anything is mailed.
-- If the relay can't be reached, secured or signed in to, the remaining reports aren't tried. Nor is
-  a busy one tried again: a single "try later" at connection ends the sending.
+- If the relay can't be reached, secured or signed in to, or says "try later" at connection, the
+  round ends. The reports left untried deserve another try exactly when the one that failed does.
+  One that was already waiting is still tried again.
+- A report deserves another try after a 4xx answer, even to the sign-in, or if the connection
+  couldn't be made, broke or timed out before the message went out. Any other failure is final, such
+  as an answer that isn't SMTP, or a relay that wants a client certificate.
+- Of commands that are sent together, the first that's refused decides that. So a 450 for the
+  producer is tried again though "554 no recipients" follows it, and a 550 is final though a 421 or
+  a hang-up follows it. A 5xx to EHLO is final unless the relay goes on to answer HELO.
+- A producer's line comes as soon as their outcome is final, so with retries the lines may be out of
+  the log's order.
 - The relay has a minute to answer a command, and ten to confirm a message, even if its answer comes
   in pieces. It has five seconds to say goodbye. A message that it neither accepts nor refuses is
   reported as "may or may not have been sent".
 - Ctrl-C, SIGTERM, SIGHUP or a closed output pipe stops the sending at once. The reports that are
   left are named as not sent, one that the relay already has as "may or may not have been sent", and
-  the run then ends by that signal.
+  the run then ends by that signal. One that was waiting for another try keeps its last round's
+  reason.
 - It never falls back from TLS to plain text, and never sends a password without TLS.
