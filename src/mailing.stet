@@ -2,16 +2,16 @@
 import smtp
 import uuid
 import ./address { Address }
-import ./relay { Outcome, Relay }
+import ./relay { Fault, Outcome, Relay }
 import ./report { Report }
 
 // Calls `tell` with each report's outcome as soon as it's known, so that a run that's interrupted
 // has still said who was mailed.
 pub fn send_all(via: Relay, sender: Address, reports: [Report], tell: fn(Report, Outcome)) {
-  var is_relay_usable = true
+  var stopped_by: Fault? = none
   for index, own in reports {
-    invariant is_relay_usable == not Relay.deliver returned :unusable(_)
-    invariant if is_relay_usable {
+    invariant (stopped_by is none) == not Relay.deliver returned :unusable(_, _)
+    invariant if stopped_by is none {
       every i in 0..index { Relay.deliver(recipient: reports[i].producer) called }
     }
 
@@ -20,13 +20,12 @@ pub fn send_all(via: Relay, sender: Address, reports: [Report], tell: fn(Report,
     }
 
     // Trying an unusable relay again would mean waiting out its timeout for every producer.
-    outcome: Outcome = if is_relay_usable {
-      via.deliver(sender, own.producer, write_message(sender, own))
-    } else {
-      :not_sent("the relay wasn't tried again")
+    outcome: Outcome = match stopped_by {
+      none => via.deliver(sender, own.producer, write_message(sender, own))
+      some(fault) => :not_sent("the relay wasn't tried again", fault)
     }
 
-    if outcome is :unusable(_) { is_relay_usable = false }
+    if outcome is :unusable(_, fault) { stopped_by = fault }
     tell(own, outcome)
   }
 }

@@ -20,22 +20,20 @@ test "producers who are refused don't keep the others from their reports" {
   }
 
   expect server.serve(send_example_day) == [
-    :not_sent("the relay answered 550 no such user"),
-    :not_sent("the relay answered 452 mailbox full"),
+    :not_sent("the relay answered 550 no such user", :final),
+    :not_sent("the relay answered 452 mailbox full", :passing),
     :sent,
   ]
   expect server.received.map(message => message.to) == ["cy@tv.example"]
 }
 
-test "an unusable relay is tried only once" {
-  var server = ScriptedRelay {
-    quirks: [Quirk { at: "greeting", reaction: :answer("554 go away") }],
-  }
-
+test "an unusable relay is tried only once, and the reports that are left share its fault" {
+  (answer, fault) = each(("554 go away", Fault.final), ("421 busy", Fault.passing))
+  var server = ScriptedRelay { quirks: [Quirk { at: "greeting", reaction: :answer(answer) }] }
   expect server.serve(send_example_day) == [
-    :unusable("the relay answered 554 go away"),
-    :not_sent("the relay wasn't tried again"),
-    :not_sent("the relay wasn't tried again"),
+    :unusable("the relay answered {answer}", fault),
+    :not_sent("the relay wasn't tried again", fault),
+    :not_sent("the relay wasn't tried again", fault),
   ]
   expect server.connections == 1
 }
@@ -55,8 +53,9 @@ test "however the relay treats each producer, nobody is mailed twice and each ou
     copies = server.received.count(message => message.to == to)
     match treatment {
       :accept => expect outcomes[index] is :sent and copies == 1
-      :refuse_address | :drop_at_address => expect outcomes[index] is :not_sent(_) and copies == 0
-      :refuse_message => expect outcomes[index] is :not_sent(_) and copies == 1
+      :refuse_address | :drop_at_address =>
+        expect outcomes[index] is :not_sent(_, _) and copies == 0
+      :refuse_message => expect outcomes[index] is :not_sent(_, _) and copies == 1
       :drop_message | :ignore_message => expect outcomes[index] is :unconfirmed(_) and copies == 1
     }
   }

@@ -194,7 +194,7 @@ fn send_reports(via: Relay, sender: Address, reports: [Report]) -> u8 {
   claim before Relay.deliver(_, _, to, _) { is_untried(to) }
 
   // Everyone is tried, whoever is refused, unless the relay itself can't be used.
-  claim Relay.deliver returned :unusable(_)
+  claim Relay.deliver returned :unusable(_, _)
     or every own in reports { Relay.deliver(recipient: own.producer) called }
 
   claim (result == 0)
@@ -204,7 +204,7 @@ fn send_reports(via: Relay, sender: Address, reports: [Report]) -> u8 {
   mailing.send_all(via, sender, reports, (own, outcome) => {
     match outcome {
       :sent => Console.print("{own.producer}: sent, {own.summary()}")
-      :not_sent(reason) | :unusable(reason) => complain("{own.producer}: not sent: {reason}")
+      :not_sent(reason, _) | :unusable(reason, _) => complain("{own.producer}: not sent: {reason}")
       :unconfirmed(reason) => complain("{own.producer}: may or may not have been sent: {reason}")
     }
 

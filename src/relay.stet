@@ -1,5 +1,4 @@
 // Hands one message to the mail relay, over a connection of its own, and says what became of it.
-import error
 import net
 import settings
 import smtp
@@ -20,12 +19,18 @@ pub data Login { user: Text, password: settings.Secret }
 
 pub data Relay { peer: settings.Peer, security: Security, login: Login? = none }
 
+// Whether a later try could go better.
+pub type Fault = passing | final
+
 pub type Outcome =
   | sent
-  | not_sent(reason: Text)  // Another producer's report may still get through.
-  | unusable(reason: Text)  // The relay failed before it was told whom the message is for.
+  | not_sent(reason: Text, Fault)  // Another producer's report may still get through.
+  | unusable(reason: Text, Fault)  // The relay failed before it was told whom the message is for.
   // The relay may have the whole message, but didn't accept or refuse it.
   | unconfirmed(reason: Text)
+
+// The connection couldn't be made or secured, or it broke or timed out.
+type Breakdown { reason: Text, fault: Fault }
 
 pub fn Relay.deliver(self, sender: Address, recipient: Address, message: Str) -> Outcome {
   // The client only gives the step `sent` if the relay accepted the whole message.
@@ -37,7 +42,7 @@ pub fn Relay.deliver(self, sender: Address, recipient: Address, message: Str) ->
   claim smtp.Client.end_data.calls.size <= 1
 
   // The operator sends again to whoever is called "not sent", so they mustn't have the message.
-  claim if result is :not_sent(_) | :unusable(_) {
+  claim if result is :not_sent(_, _) | :unusable(_, _) {
     not smtp.Client.end_data called or smtp.Client.read returned :failed(:refused)
   }
 
@@ -49,7 +54,8 @@ pub fn Relay.deliver(self, sender: Address, recipient: Address, message: Str) ->
 
   var client = @new_client(sender, recipient)
   @converse(edit client, message) catch e {
-    broken_off(client, if tasks.is_canceled() { "the run was interrupted" } else { "{e}" })
+    if tasks.is_canceled() { return broken_off(client, "the run was interrupted", :final) }
+    broken_off(client, e.reason, e.fault)
   }
 }
 
@@ -74,11 +80,14 @@ fn Relay.converse(self, edit client: smtp.Client, message: Str) -> Outcome {
   proved require @security is :tls or @is_safe_without_tls(client)
 
   // Once the relay has the message, only an error code shows that it won't deliver it.
-  claim if succeeds and result is :not_sent(_) | :unusable(_) {
+  claim if succeeds and result is :not_sent(_, _) | :unusable(_, _) {
     not smtp.Client.end_data called or client.code >= 400
   }
 
-  connection = net.connect(@peer.host, @peer.port)
+  connection = net.connect(@peer.host, @peer.port) catch e {
+    fail Breakdown { reason: "{e}", fault: :passing }
+  }
+
   if @security is :tls { @secure(connection) }
   var step = smtp.Step.need_input, out = List<u8>()
   var awaited = client.stage(), deadline = Clock.monotonic() + reply_timeout
@@ -99,7 +108,7 @@ fn Relay.converse(self, edit client: smtp.Client, message: Str) -> Outcome {
         }
 
         reply = exchange(connection, edit out, deadline - Clock.monotonic())
-          else return broken_off(client, "the relay closed the connection")
+          else return broken_off(client, "the relay closed the connection", :passing)
         step = read_reply(edit client, reply, edit out)
       }
       :send_body => {
@@ -149,7 +158,14 @@ fn time_to_answer(stage: smtp.Stage) -> Duration {
 
 fn Relay.secure(self, connection: net.Conn) {
   handshake = Tls.connect(connection, @peer.host, [], none, none)
-  if handshake is not :secured { fail error.other("{tls.describe_connect(handshake)}") }
+  if handshake is :secured { return }
+
+  // `peer` is how a hang-up shows, though it also covers a relay that doesn't speak TLS.
+  is_passing = handshake is :timed_out | :malformed | :refused(:peer | :too_many)
+  fail Breakdown {
+    reason: "{tls.describe_connect(handshake)}",
+    fault: if is_passing { :passing } else { :final },
+  }
 }
 
 // Sends what's in `out`, and waits for the relay's next bytes.
@@ -158,7 +174,11 @@ fn exchange(connection: net.Conn, edit out: List<u8>, timeout: Duration) -> List
     if not out.is_empty() { connection.add(out) }
     out.clear()
     connection.next()
-  })
+  }) catch e {
+    // In TLS 1.3, a relay only asks for our certificate by breaking off after the handshake.
+    wants_certificate = Tls.ending(connection) is :needs_client_certificate
+    fail Breakdown { reason: "{e}", fault: if wants_certificate { :final } else { :passing } }
+  }
 }
 
 // The client has put QUIT in `out` if the session allows it. The outcome is already settled, so a
@@ -171,15 +191,16 @@ fn quit(connection: net.Conn, edit out: List<u8>) {
 
 fn failed(client: smtp.Client, failure: smtp.Failure) -> Outcome {
   answer = describe_answer(client.code, client.last_reply_text)
+  fault = fault_of_answer(client.code)
   match failure {
     // The answer's text is left out here, because it may repeat the password.
     :refused if client.stage() is :sign_in =>
-      :unusable("the relay answered {client.code} to the sign-in")
-    :refused if client.code >= 400 => undelivered(client, answer)
-    :refused => broken_off(client, answer)
-    :malformed => broken_off(client, "the relay's answer isn't SMTP")
-    :no_tls => :unusable("the relay doesn't offer STARTTLS")
-    :no_auth_method => :unusable("the relay doesn't offer to sign in by password")
+      :unusable("the relay answered {client.code} to the sign-in", fault)
+    :refused if client.code >= 400 => undelivered(client, answer, fault)
+    :refused => broken_off(client, answer, :final)
+    :malformed => broken_off(client, "the relay's answer isn't SMTP", :final)
+    :no_tls => :unusable("the relay doesn't offer STARTTLS", :final)
+    :no_auth_method => :unusable("the relay doesn't offer to sign in by password", :final)
     :no_eight_bit | :no_utf8 | :wrong_state =>
       panic("the options ask for no 8-bit text, and each step is followed")
   }
@@ -187,10 +208,14 @@ fn failed(client: smtp.Client, failure: smtp.Failure) -> Outcome {
 
 fn describe_answer(code: Int, text: Str) -> Text { "the relay answered {code} {text}" }
 
+fn fault_of_answer(code: Int) -> Fault {
+  if 400 <= code < 500 { :passing } else { :final }
+}
+
 // The outcome of a session that ended without a clear yes or no.
-fn broken_off(client: smtp.Client, take reason: Text) -> Outcome {
+fn broken_off(client: smtp.Client, take reason: Text, fault: Fault) -> Outcome {
   if client.stage() is :end_of_data { return :unconfirmed(reason) }
-  undelivered(client, pending_refusal(client) else reason)
+  undelivered(client, pending_refusal(client) else reason, fault)
 }
 
 // The client holds back a refusal until the commands that were sent with it have been answered.
@@ -199,8 +224,11 @@ fn pending_refusal(client: smtp.Client) -> Text? {
   client.refusals.first().map(refusal => describe_answer(refusal.raw_code, refusal.text))
 }
 
-fn undelivered(client: smtp.Client, take reason: Text) -> Outcome {
-  if client.has_sent_mail_command { :not_sent(reason) } else { :unusable(reason) }
+// If the relay refused a command, that decides the fault, however the session went on to end.
+fn undelivered(client: smtp.Client, take reason: Text, ending: Fault) -> Outcome {
+  code = client.refusals.first()?.raw_code else client.code
+  fault = if code >= 400 { fault_of_answer(code) } else { ending }
+  if client.has_sent_mail_command { :not_sent(reason, fault) } else { :unusable(reason, fault) }
 }
 
 // The client is in the state that `step` is meant for.

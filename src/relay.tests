@@ -28,15 +28,20 @@ test "a message is delivered whole, even with a line that's only a dot" {
 }
 
 test "a refusal is passed on in the relay's words" {
-  answer = each("550 no such user", "451 try later", "421 closing")
+  (answer, fault) = each(
+    ("550 no such user", Fault.final),
+    ("451 try later", Fault.passing),
+    ("421 closing", Fault.passing),
+  )
   expect outcome_with(each("MAIL", "RCPT", "DATA", "."), :answer(answer))
-    == :not_sent("the relay answered {answer}")
+    == :not_sent("the relay answered {answer}", fault)
 }
 
 test "whatever its code, the refusal of a producer or a message leaves the relay usable" {
   at = each("RCPT", ".")
   for code in 400..600 {
-    expect outcome_with(at, :answer("{code} no")) == :not_sent("the relay answered {code} no")
+    expect outcome_with(at, :answer("{code} no"))
+      == :not_sent("the relay answered {code} no", if code < 500 { :passing } else { :final })
   }
 }
 
@@ -55,11 +60,11 @@ test "a relay that wants a sign-in, and then hangs up, is still heard" {
   }
 
   expect server.serve(() => deliver_to_ann(local_relay()))
-    == :not_sent("the relay answered 530 sign in first")
+    == :not_sent("the relay answered 530 sign in first", :final)
 }
 
 test "the reason is the relay's first refusal, whatever it does with the commands sent with it" {
-  answer = each("550 no", "451 later")
+  (answer, fault) = each(("550 no", Fault.final), ("451 later", Fault.passing))
   is_sender_refused = each(false, true)
   var server = ScriptedRelay {
     quirks: [
@@ -71,19 +76,63 @@ test "the reason is the relay's first refusal, whatever it does with the command
   }
 
   expect server.serve(() => deliver_to_ann(local_relay()))
-    == :not_sent("the relay answered {answer}")
+    == :not_sent("the relay answered {answer}", fault)
 }
 
 test "a refused producer's reason outlasts a garbled answer after it" {
+  (answer, fault) = each(("550 no", Fault.final), ("451 later", Fault.passing))
   var server = ScriptedRelay {
     quirks: [
       offer_of_pipelining(),
-      Quirk { at: "RCPT", reaction: :answer("550 no") },
+      Quirk { at: "RCPT", reaction: :answer(answer) },
       Quirk { at: "DATA", reaction: :answer("what?") },
     ],
   }
 
-  expect server.serve(() => deliver_to_ann(local_relay())) == :not_sent("the relay answered 550 no")
+  expect server.serve(() => deliver_to_ann(local_relay()))
+    == :not_sent("the relay answered {answer}", fault)
+}
+
+test "a 5xx is final, whatever follows it among the commands that were sent with it" {
+  var server = ScriptedRelay {
+    quirks: [
+      offer_of_pipelining(),
+      Quirk { at: each("MAIL", "RCPT"), reaction: :answer("550 no") },
+      Quirk {
+        at: "RCPT",
+        reaction: each(:answer("421 closing"), :answer("451 later"), :answer("250 ok"), :stall),
+      },
+      Quirk {
+        at: "DATA",
+        reaction: each(
+          :answer("421 closing"),
+          :answer("451 later"),
+          :answer("354 go"),
+          :hang_up,
+          :reset,
+        ),
+      },
+    ],
+  }
+
+  expect server.serve(() => deliver_to_ann(local_relay())) is :not_sent(_, :final)
+}
+
+test "a 5xx to EHLO is final, unless the relay goes on to answer HELO" {
+  (reaction, outcome) = each(
+    (Reaction.hang_up, Outcome.unusable("the relay closed the connection", :final)),
+    (Reaction.answer("421 busy"), Outcome.unusable("the relay answered 421 busy", :passing)),
+    (Reaction.answer("250 hello"), Outcome.not_sent("the relay closed the connection", :passing)),
+  )
+  var server = ScriptedRelay {
+    quirks: [
+      Quirk { at: "EHLO", reaction: :answer("502 no") },
+      Quirk { at: "HELO", reaction },
+      Quirk { at: "MAIL", reaction: :hang_up },
+    ],
+  }
+
+  expect server.serve(() => deliver_to_ann(local_relay())) == outcome
 }
 
 test "a sender whose domain isn't a host name can still greet the relay" {
@@ -96,11 +145,15 @@ test "a sender whose domain isn't a host name can still greet the relay" {
 fn each_breakdown() -> Reaction { each(:hang_up, :reset, :stall, :answer("what?")) }
 
 test "a relay that breaks down before the envelope is unusable" {
-  expect outcome_with(each("greeting", "EHLO"), each_breakdown()) is :unusable(_)
+  breakdown = each_breakdown()
+  expect outcome_with(each("greeting", "EHLO"), breakdown) is :unusable(_, fault)
+    and (fault is :final) == (breakdown is :answer(_))
 }
 
 test "a relay that breaks down before the message hasn't sent it" {
-  expect outcome_with(each("MAIL", "RCPT", "DATA"), each_breakdown()) is :not_sent(_)
+  breakdown = each_breakdown()
+  expect outcome_with(each("MAIL", "RCPT", "DATA"), breakdown) is :not_sent(_, fault)
+    and (fault is :final) == (breakdown is :answer(_))
 }
 
 test "a relay that breaks down after the message may have sent it" {
@@ -112,7 +165,7 @@ fn each_slowness(time: Duration) -> Reaction { each(:delay(time), :trickle(time)
 test "the relay has a minute to answer each command" {
   at = each("greeting", "EHLO", "MAIL", "RCPT", "DATA")
   expect outcome_with(at, each_slowness(59s)) == :sent
-  expect outcome_with(at, each_slowness(61s)) is :unusable(_) | :not_sent(_)
+  expect outcome_with(at, each_slowness(61s)) is :unusable(_, :passing) | :not_sent(_, :passing)
 }
 
 test "the relay has ten minutes to confirm a message" {
@@ -178,8 +231,10 @@ test "a relay that doesn't say goodbye holds up the next report for only a few s
 
 test "a relay that turns us away, or isn't there, is unusable" {
   expect outcome_with("greeting", :answer("554 go away"))
-    == :unusable("the relay answered 554 go away")
-  expect deliver_to_ann(local_relay()) == :unusable("connection refused")
+    == :unusable("the relay answered 554 go away", :final)
+  expect outcome_with(each("greeting", "EHLO"), :answer("421 busy"))
+    == :unusable("the relay answered 421 busy", :passing)
+  expect deliver_to_ann(local_relay()) == :unusable("connection refused", :passing)
 }
 
 fn relay_with_starttls() -> ScriptedRelay {
@@ -196,7 +251,7 @@ test "STARTTLS comes before the envelope" {
 test "a relay without STARTTLS isn't used in the clear" {
   var server = ScriptedRelay {}
   expect server.serve(() => deliver_to_ann(local_relay(:starttls)))
-    == :unusable("the relay doesn't offer STARTTLS")
+    == :unusable("the relay doesn't offer STARTTLS", :final)
   expect not server.commands.any(command => command.starts_with("MAIL"))
 }
 
@@ -204,8 +259,33 @@ test "a relay whose certificate isn't trusted is told nothing" {
   var server = relay_with_starttls()
   security = each(Security.starttls, Security.tls)
   Tls.connect.answer_next(:refused(:untrusted(:wrong_host)))
-  expect server.serve(() => deliver_to_ann(local_relay(security))) is :unusable(_)
+  expect server.serve(() => deliver_to_ann(local_relay(security))) is :unusable(_, :final)
   expect not server.commands.any(command => command.starts_with("MAIL"))
+}
+
+test "a handshake that's cut off is a passing fault, and one that can't be agreed is final" {
+  cases: List<(Tls.connect, Fault)> = [
+    (:timed_out, :passing),
+    (:malformed, :passing),
+    (:refused(:peer), :passing),
+    (:refused(:too_many), :passing),
+    (:refused(:no_version), :final),
+    (:refused(:local), :final),
+    (:refused(:needs_client_certificate), :final),
+  ]
+  (handshake, expected) = each(cases)
+  var server = relay_with_starttls()
+  security = each(Security.starttls, Security.tls)
+  Tls.connect.answer_next(handshake)
+  expect server.serve(() => deliver_to_ann(local_relay(security))) is :unusable(_, fault)
+    and fault == expected
+}
+
+test "a relay that breaks off for want of a client certificate is a final fault" {
+  var server = ScriptedRelay { quirks: [Quirk { at: "EHLO", reaction: :reset }] }
+  Tls.ending.answer_next(:needs_client_certificate)
+  expect server.serve(() => deliver_to_ann(local_relay(:tls)))
+    == :unusable("the connection was lost", :final)
 }
 
 fn outcome_of_sign_in(offer: Str, answer: Str) -> Outcome {
@@ -223,7 +303,9 @@ fn outcome_of_sign_in(offer: Str, answer: Str) -> Outcome {
 test "a message is sent only once the login is accepted, and a refusal doesn't show the password" {
   expect outcome_of_sign_in("AUTH PLAIN", "235 welcome") == :sent
   expect outcome_of_sign_in("AUTH PLAIN", "535 sesame is wrong")
-    == :unusable("the relay answered 535 to the sign-in")
+    == :unusable("the relay answered 535 to the sign-in", :final)
+  expect outcome_of_sign_in("AUTH PLAIN", "454 can't check sesame now")
+    == :unusable("the relay answered 454 to the sign-in", :passing)
   expect outcome_of_sign_in("AUTH GSSAPI", "235 welcome")
-    == :unusable("the relay doesn't offer to sign in by password")
+    == :unusable("the relay doesn't offer to sign in by password", :final)
 }

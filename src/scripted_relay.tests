@@ -115,7 +115,7 @@ fn ScriptedRelay.react(self, at: Str, usual: Str) -> List<Step> {
       test_peers.send(time.ms() / 2, "{usual}\r\n"),
     ]
     :hang_up => [Step { action: :close }]
-    :reset => [Step { action: :reset }]
+    :reset => [Step { after_ms: 10, action: :reset }]  // At once, it would lose earlier answers.
     :stall => []
   }
 }
