@@ -1,23 +1,62 @@
-// Mails the reports, one after another. Nothing is retried, so nobody gets a second copy.
+// Mails the reports one after another, in rounds. A report is only tried again if the relay is
+// known not to have taken it, so nobody gets a second copy.
 import smtp
+import tasks
 import uuid
 import ./address { Address }
 import ./relay { Fault, Outcome, Relay }
 import ./report { Report }
 
-// Calls `tell` with each report's outcome as soon as it's known, so that a run that's interrupted
-// has still said who was mailed.
-pub fn send_all(via: Relay, sender: Address, reports: [Report], tell: fn(Report, Outcome)) {
-  var stopped_by: Fault? = none
-  for index, own in reports {
-    invariant (stopped_by is none) == not Relay.deliver returned :unusable(_, _)
-    invariant if stopped_by is none {
-      every i in 0..index { Relay.deliver(recipient: reports[i].producer) called }
+pub type Retries = Int where 0 <= it <= 5
+
+// `retries` is how many rounds may follow the first, and `wait` is the time before each of them.
+pub data Patience { retries: Retries, wait: Duration }
+
+// How far one report has got.
+type Progress =
+  | new
+  | waiting(Outcome)  // It deserves another try, and this is how its last round went.
+  | told
+
+// Calls `tell` once for each report, as soon as its outcome is final, so that a run that's
+// interrupted has still said who was mailed. Calls `announce` before each wait.
+pub fn send_all(
+  via: Relay,
+  sender: Address,
+  reports: [Report],
+  patience: Patience,
+  announce: fn(Int, Int),
+  tell: fn(Report, Outcome),
+) {
+  var progress = List.filled(reports.size, Progress.new)
+  for round in 0..patience.retries + 1 {
+    if round > 0 {
+      waiting = progress.count(state => state is :waiting(_))
+      if waiting == 0 or tasks.is_canceled() { break }
+      announce(waiting, round)
+      if tasks.sleep(patience.wait) is not :woke { break }
     }
 
-    invariant every Relay.deliver(_, _, to, _) returned _ {
-      any i in 0..index { reports[i].producer == to }
-    }
+    send_round(via, sender, reports, edit progress, is_last: round == patience.retries, tell: tell)
+  }
+
+  // Reports are only left waiting if the run was interrupted.
+  for index, own in reports {
+    if progress[index] is :waiting(outcome) { tell(own, outcome) }
+  }
+}
+
+fn send_round(
+  via: Relay,
+  sender: Address,
+  reports: [Report],
+  edit progress: [Progress],
+  is_last: Bool,
+  tell: fn(Report, Outcome),
+) {
+  var stopped_by: Fault? = none
+  for index, own in reports {
+    if progress[index] is :told { continue }
 
     // Trying an unusable relay again would mean waiting out its timeout for every producer.
     outcome: Outcome = match stopped_by {
@@ -26,7 +65,21 @@ pub fn send_all(via: Relay, sender: Address, reports: [Report], tell: fn(Report,
     }
 
     if outcome is :unusable(_, fault) { stopped_by = fault }
-    tell(own, outcome)
+    if deserves_another_try(outcome) and not is_last {
+      progress[index] = :waiting(outcome)
+    } else {
+      progress[index] = :told
+      tell(own, outcome)
+    }
+  }
+}
+
+fn deserves_another_try(outcome: Outcome) -> Bool {
+  match outcome {
+    :not_sent(_, fault) | :unusable(_, fault) => fault is :passing
+    :sent => false
+    // Even if the connection broke or timed out, the relay may deliver the copy that it has.
+    :unconfirmed(_) => false
   }
 }
 

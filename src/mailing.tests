@@ -7,7 +7,14 @@ with fake_net
 fn send_example_day() -> List<Outcome> {
   sender = Address.read("desk@tv.example") else panic("that's an address")
   var outcomes = List<Outcome>()
-  send_all(local_relay(), sender, samples.reports(), (_, outcome) => outcomes.push(outcome))
+  send_all(
+    local_relay(),
+    sender,
+    samples.reports(),
+    Patience { retries: 0, wait: 30s },
+    announce: (_, _) => panic("there's no retry to announce"),
+    tell: (_, outcome) => outcomes.push(outcome),
+  )
   outcomes
 }
 

@@ -4,9 +4,9 @@ import settings
 import sockets
 import system
 import ./address { Address }
-import ./mailing
+import ./mailing { Patience, Retries }
 import ./program_log
-import ./relay { Login, Relay, Security }
+import ./relay { Login, Outcome, Relay, Security }
 import ./report { Report }
 import ./schedule { Schedule }
 import ./sheet
@@ -22,7 +22,11 @@ data SendOptions {
   user: Text?,                     // sign in to it as this user, with the password in SMTP_PASSWORD
   from: Address,                   // the address that the reports come from
   only: List<Address>,             // mail just this producer, as when sending again
+  retries: Retries = 0,            // after a passing fault, try again up to N times
+  wait: WaitSeconds = 30,          // how long to wait before trying again
 } where user is none or security is not :plain, "--user would send the password unencrypted"
+
+type WaitSeconds = Int where 0 <= it <= 600
 
 Command is cli.Cli
 
@@ -31,7 +35,9 @@ SendOptions is cli.Cli {
   security as "--security",
   user as "--user NAME",
   from as "--from ADDRESS",
-  only as "--only ADDRESS"
+  only as "--only ADDRESS",
+  retries as "--retries N",
+  wait as "--wait SECONDS"
 }
 
 spec fn is_chosen(producer: Address, only: [Address]) -> Bool {
@@ -187,7 +193,7 @@ fn read_login(name: Text?) -> Login? {
   Login { user, password }
 }
 
-fn send_reports(via: Relay, sender: Address, reports: [Report]) -> u8 {
+fn send_reports(via: Relay, sender: Address, reports: [Report], patience: Patience) -> u8 {
   proved require report.is_one_each(reports)
 
   // The proof of the same rule for the whole program needs this.
@@ -201,17 +207,34 @@ fn send_reports(via: Relay, sender: Address, reports: [Report]) -> u8 {
     == every own in reports { Relay.deliver(recipient: own.producer) returned :sent }
 
   var exit_code: u8 = 0
-  mailing.send_all(via, sender, reports, (own, outcome) => {
-    match outcome {
-      :sent => Console.print("{own.producer}: sent, {own.summary()}")
-      :not_sent(reason, _) | :unusable(reason, _) => complain("{own.producer}: not sent: {reason}")
-      :unconfirmed(reason) => complain("{own.producer}: may or may not have been sent: {reason}")
-    }
-
-    if outcome is not :sent { exit_code = exit_not_all_sent }
-  })
+  mailing.send_all(
+    via,
+    sender,
+    reports,
+    patience,
+    announce: (waiting, retry) => announce_retry(waiting, retry, patience),
+    tell: (own, outcome) => {
+      print_outcome(own, outcome)
+      if outcome is not :sent { exit_code = exit_not_all_sent }
+    },
+  )
 
   exit_code
+}
+
+fn announce_retry(waiting: Int, retry: Int, patience: Patience) {
+  reports = waiting.with_noun("report", "reports")
+  complain(
+    "trying {reports} again in {patience.wait.seconds()} s (retry {retry} of {patience.retries})"
+  )
+}
+
+fn print_outcome(own: Report, outcome: Outcome) {
+  match outcome {
+    :sent => Console.print("{own.producer}: sent, {own.summary()}")
+    :not_sent(reason, _) | :unusable(reason, _) => complain("{own.producer}: not sent: {reason}")
+    :unconfirmed(reason) => complain("{own.producer}: may or may not have been sent: {reason}")
+  }
 }
 
 fn run(command: Command) -> u8 {
@@ -252,13 +275,14 @@ fn run(command: Command) -> u8 {
       reports = choose_reports(day.reports, options.only)
       login = read_login(options.user)
       via = Relay { peer: options.relay, security: options.security, login }
+      patience = Patience { retries: options.retries, wait: Duration.from_seconds(options.wait) }
       warn_of_unlogged(schedule_file, day.unlogged_slots)
 
       // A signal cancels the sending, which then says what became of each report before it ends.
       (exit_code, received) = sockets.until_signal(
         [:int, :term, :hup],
         5s,
-        () => send_reports(via, options.from, reports),
+        () => send_reports(via, options.from, reports, patience),
       )
       if received is some(signal) { Signals.exit_with_signal(signal) }
       exit_code
