@@ -1,8 +1,9 @@
 import fake_net
+import system { FakeStdout }
 import ./samples
 import ./scripted_relay { Quirk, Reaction, ScriptedRelay, Treatment, local_relay }
 
-with fake_net
+with fake_net, Stdout, Console = FakeStdout.new()
 
 fn send_example_day() -> List<Outcome> {
   sender = Address.read("desk@tv.example") else panic("that's an address")
@@ -106,4 +107,152 @@ test "any title, and any address that's accepted, makes a plain ASCII message" (
   own.programs[0].title = title
   message = write_message(sender, own)
   expect message.is_ascii() and message.lines().all(line => line.size <= 998)
+}
+
+// What the relay does with one connection, and what the ticket on retries makes of that.
+table Session | at: Str | reaction: Reaction | result: Str | stops_round: Bool
+    | deserves_retry: Bool {
+  accepts         | "QUIT"     | :hang_up               | "sent"        | false | false
+  is_busy         | "greeting" | :answer("421 busy")    | "not sent"    | true  | true
+  is_silent       | "greeting" | :stall                 | "not sent"    | true  | true
+  turns_away      | "greeting" | :answer("554 go away") | "not sent"    | true  | false
+  drops_hello     | "EHLO"     | :hang_up               | "not sent"    | true  | true
+  garbles_hello   | "EHLO"     | :answer("what?")       | "not sent"    | true  | false
+  drops_sender    | "MAIL"     | :reset                 | "not sent"    | false | true
+  defers_address  | "RCPT"     | :answer("450 later")   | "not sent"    | false | true
+  refuses_address | "RCPT"     | :answer("550 no")      | "not sent"    | false | false
+  stalls_at_data  | "DATA"     | :stall                 | "not sent"    | false | true
+  defers_message  | "."        | :answer("451 later")   | "not sent"    | false | true
+  refuses_message | "."        | :answer("554 spam")    | "not sent"    | false | false
+  drops_message   | "."        | :hang_up               | "unconfirmed" | false | false
+  ignores_message | "."        | :stall                 | "unconfirmed" | false | false
+}
+
+// The relay accepts the mail on any connection after these.
+fn relay_with(sessions: [Session]) -> ScriptedRelay {
+  var server = ScriptedRelay {}
+  for index, session in sessions {
+    server.quirks.push(Quirk { at: session.at, reaction: session.reaction, connection: index + 1 })
+  }
+
+  server
+}
+
+// Returns what the operator is told, in order.
+fn send_with_retries(retries: Retries) -> List<Text> {
+  sender = Address.read("desk@tv.example") else panic("that's an address")
+  send_all(
+    local_relay(),
+    sender,
+    samples.reports(),
+    Patience { retries, wait: 30s },
+    announce: (waiting, retry) => Console.print("retry {retry} of {waiting} reports"),
+    tell: (own, outcome) => Console.print(match outcome {
+      :sent => "{own.producer}: sent"
+      :not_sent(reason, _) | :unusable(reason, _) => "{own.producer}: not sent: {reason}"
+      :unconfirmed(_) => "{own.producer}: unconfirmed"
+    }),
+  )
+
+  Stdout.out.utf8_lossy().lines().map(line => copy line)
+}
+
+const producers: List<Text> = ["ann@tv.example", "bob@tv.example", "cy@tv.example"]
+
+// A plain model, from the ticket's words. Returns how each line starts, and the number of
+// connections.
+fn model_of_rounds(sessions: [Session], retries: Int) -> (List<Text>, Int) {
+  var lines = List<Text>(), connections = 0, due = producers, retry = 0
+  loop {
+    var again = List<Text>(), stopper: Session? = none
+    for to in due {
+      var line = "{to}: not sent: the relay wasn't tried again"
+      session = stopper else sessions.get(connections) else Session.accepts
+      if stopper is none {
+        connections += 1
+        line = "{to}: {session.result}"
+        if session.reaction is :answer(text) and text != "what?" {
+          line.add(": the relay answered {text}")
+        }
+      }
+
+      if session.stops_round { stopper = session }
+      if session.deserves_retry and retry < retries { again.push(to) } else { lines.push(line) }
+    }
+
+    if again.is_empty() { return (lines, connections) }
+    retry += 1
+    lines.push("retry {retry} of {again.size} reports")
+    due = again
+  }
+}
+
+fn expect_rounds_as_in_model(sessions: [Session], retries: Retries) {
+  var server = relay_with(sessions)
+  lines = server.serve(() => send_with_retries(retries))
+  (starts, connections) = model_of_rounds(sessions, retries)
+  expect lines.size == starts.size and server.connections == connections
+  for index, line in lines { expect line.starts_with(starts[index]) }
+}
+
+test "the rounds go as in the model, for every pair of sessions" {
+  expect_rounds_as_in_model([each(Session.all), each(Session.all)], each(0, 1))
+}
+
+test "the rounds go as in the model, however the relay treats each connection" (
+  sessions: List<Session>,
+  retries: Retries,
+) {
+  expect_rounds_as_in_model(sessions, retries)
+}
+
+test "a report that never gets through is tried once in each round" {
+  retries = each(0, 1, 2, 3, 4, 5)
+  var server = relay_with(List.filled(30, Session.defers_message))
+  _ = server.serve(() => send_with_retries(retries))
+  for to in producers {
+    expect server.received.count(message => message.to == to) == retries + 1
+  }
+}
+
+test "a waiting report outlasts a final fault that stops its round" {
+  var server = relay_with([:defers_address, :turns_away, :defers_message, :refuses_address])
+  expect server.serve(() => send_with_retries(5)) == [
+    "bob@tv.example: not sent: the relay answered 554 go away",
+    "cy@tv.example: not sent: the relay wasn't tried again",
+    "retry 1 of 1 reports",
+    "retry 2 of 1 reports",
+    "ann@tv.example: not sent: the relay answered 550 no",
+  ]
+}
+
+test "an interrupted round names the waiting reports, and announces no retry" {
+  var server = relay_with([:defers_address, :accepts, :stalls_at_data])
+  expect server.serve(() => tasks.limit_waits(10s, () => send_with_retries(5))) == [
+    "bob@tv.example: sent",
+    "cy@tv.example: not sent: the run was interrupted",
+    "ann@tv.example: not sent: the relay answered 450 later",
+  ]
+}
+
+test "whenever the rounds are interrupted, each producer gets one line and at most one copy" (
+  sessions: List<Session>,
+  retries: Retries,
+  seconds: u8,
+) {
+  var server = relay_with(sessions)
+  lines = server.serve(
+    () => tasks.limit_waits(Duration.from_seconds(seconds), () => send_with_retries(retries))
+  )
+  for to in producers {
+    [line] = lines.filter(line => line.starts_with(to)) else panic("there isn't just one")
+    copies = server.received.count(message => {
+      message.to == to
+        and sessions.get(message.connection - 1) is not some(:defers_message | :refuses_message)
+    })
+
+    expect copies <= 1
+    if line.contains(": not sent") { expect copies == 0 }
+    if line.contains(": sent") { expect copies == 1 }
+  }
 }

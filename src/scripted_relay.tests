@@ -13,7 +13,8 @@ pub type Reaction =
   | stall
 
 // `at` is the start of a command, "greeting", or ". ADDRESS" for the end of a message to ADDRESS.
-pub data Quirk { at: Text, reaction: Reaction }
+// With a `connection`, counted from 1, it only applies to that one.
+pub data Quirk { at: Text, reaction: Reaction, connection: Int? = none }
 
 fn Quirk.is_only_slow(self) -> Bool { @reaction is :delay(_) | :trickle(_) }
 
@@ -37,7 +38,7 @@ pub fn Treatment.quirk(self, to: Str) -> Quirk? {
   }
 }
 
-pub data Message { to: Text, text: Text }
+pub data Message { to: Text, text: Text, connection: Int }
 
 pub data ScriptedRelay {
   quirks: List<Quirk> = [],
@@ -81,7 +82,7 @@ fn ScriptedRelay.hear(edit self, event: PeerEvent, edit bytes: List<u8>) -> List
   if @is_in_message {
     text = test_peers.read_until(edit bytes, "\r\n.\r\n") else return []
     @is_in_message = false
-    @received.push(Message { to: @recipient, text: text.utf8_lossy() })
+    @received.push(Message { to: @recipient, text: text.utf8_lossy(), connection: @connections })
     return @react(". {@recipient}", "250 queued")
   }
 
@@ -89,9 +90,7 @@ fn ScriptedRelay.hear(edit self, event: PeerEvent, edit bytes: List<u8>) -> List
   command = line.utf8_lossy()
   @commands.push(command)
   if command.strip_prefix("RCPT TO:<") is some(rest) { @recipient = rest.trim_suffix(">") }
-  if command == "DATA" {
-    @is_in_message = not @quirks.any(quirk => quirk.at == "DATA" and not quirk.is_only_slow())
-  }
+  if command == "DATA" { @is_in_message = @quirk_at("DATA")?.is_only_slow() else true }
 
   @react(command, usual_answer(command.cut(' ').0))
 }
@@ -104,9 +103,14 @@ table usual_answer(verb: Str) -> Str {
   else                       => "500 unknown command"
 }
 
+fn ScriptedRelay.quirk_at(self, at: Str) -> Quirk? {
+  @quirks.first_where(quirk => {
+    at.starts_with(quirk.at) and (quirk.connection is none or quirk.connection == @connections)
+  })
+}
+
 fn ScriptedRelay.react(self, at: Str, usual: Str) -> List<Step> {
-  quirk = @quirks.first_where(quirk => at.starts_with(quirk.at))
-    else return [test_peers.send(0, "{usual}\r\n")]
+  quirk = @quirk_at(at) else return [test_peers.send(0, "{usual}\r\n")]
   match quirk.reaction {
     :answer(text) => [test_peers.send(0, "{text}\r\n")]
     :delay(time) => [test_peers.send(time.ms(), "{usual}\r\n")]
