@@ -4,10 +4,14 @@ import base64
 import email
 import email.policy
 import os
+import signal
 import socket
 import ssl
 import subprocess
 import threading
+
+# The program would inherit an ignored Ctrl-C, as when the tests run in the background.
+signal.signal(signal.SIGINT, signal.default_int_handler)
 
 with open("schedule.csv", "w") as file:
     file.write("slot,length,tolerance\nhour,1:00:00,1\n")
@@ -30,7 +34,9 @@ context = ssl.SSLContext(ssl.PROTOCOL_TLS_SERVER)
 context.load_cert_chain("cert.pem", "key.pem")
 
 
-def converse(connection, security, inbox):
+def converse(connection, security, inbox, fault):
+    if fault == "hang up":
+        return connection.close()
     if security == "tls":
         connection = context.wrap_socket(connection, server_side=True)
     lines = connection.makefile("rb")
@@ -54,6 +60,8 @@ def converse(connection, security, inbox):
             recipient = command[len("RCPT TO:<") : -1]
             if recipient == "gone@tv.example":
                 recipient, answer = None, "550 no such user"
+            elif fault == "greylist":
+                recipient, answer = None, "450 greylisted"
         elif command == "DATA" and recipient is None:
             answer = "554 no recipients"
         elif command == "DATA":
@@ -66,31 +74,41 @@ def converse(connection, security, inbox):
         connection.sendall(f"{answer}\r\n".encode())
 
 
-def serve(listener, security, inbox):
+def serve(listener, security, inbox, faults):
     while True:
         connection, _ = listener.accept()
         try:
-            converse(connection, security, inbox)
+            converse(connection, security, inbox, next(faults, None))
         except OSError:
             pass  # The program hangs up on a certificate that it doesn't trust.
 
 
-def send(security, environment):
+# `faults` says what goes wrong with each of the first connections.
+def start(security, environment, options=(), faults=()):
     listener, inbox = socket.create_server(("127.0.0.1", 0)), []
-    threading.Thread(target=serve, args=(listener, security, inbox), daemon=True).start()
+    threading.Thread(target=serve, args=(listener, security, inbox, iter(faults)), daemon=True).start()
     command = [os.environ["PROGRAM"], "send", "log.csv", "schedule.csv", "--from", "desk@tv.example"]
-    command += ["--relay", f"127.0.0.1:{listener.getsockname()[1]}", "--security", security]
+    command += ["--relay", f"127.0.0.1:{listener.getsockname()[1]}", "--security", security, *options]
     if security != "plain":
         command += ["--user", "desk"]
         environment = environment | {"SMTP_PASSWORD": "sesame"}
-    run = subprocess.run(command, env=os.environ | environment, capture_output=True, text=True, timeout=60)
-    return run, inbox
+    pipes = {"stdout": subprocess.PIPE, "stderr": subprocess.PIPE}
+    return subprocess.Popen(command, env=os.environ | environment, text=True, **pipes), inbox
 
+
+def send(*arguments):
+    process, inbox = start(*arguments)
+    output = process.communicate(timeout=60)
+    return subprocess.CompletedProcess(process.args, process.returncode, *output), inbox
+
+
+TRUST = {"SSL_CERT_FILE": os.path.abspath("cert.pem")}
+GONE = "runtimes: gone@tv.example: not sent: the relay answered 550 no such user\n"
 
 for security in ["plain", "starttls", "tls"]:
-    run, inbox = send(security, {"SSL_CERT_FILE": os.path.abspath("cert.pem")})
+    run, inbox = send(security, TRUST)
     assert run.returncode == 3, run
-    assert run.stderr == "runtimes: gone@tv.example: not sent: the relay answered 550 no such user\n", run
+    assert run.stderr == GONE, run
     assert [(to, is_encrypted) for to, is_encrypted, _ in inbox] == [
         ("ann@tv.example", security != "plain"),
         ("bob@tv.example", security != "plain"),
@@ -104,3 +122,29 @@ for security in ["plain", "starttls", "tls"]:
 for security in ["starttls", "tls"]:
     run, inbox = send(security, {})
     assert run.returncode == 3 and "certificate" in run.stderr and not inbox, run
+
+# The relay hangs up on the first round, even in the TLS handshake, and greylists ann in the second.
+RETRY_AT_ONCE = ["--retries", "5", "--wait", "0"]
+for security in ["plain", "starttls", "tls"]:
+    run, inbox = send(security, TRUST, RETRY_AT_ONCE, ["hang up", "greylist"])
+    assert run.returncode == 3 and [to for to, _, _ in inbox] == ["bob@tv.example", "ann@tv.example"], run
+    assert [line for line in run.stderr.splitlines(True) if line.startswith("runtimes: ")] == [
+        "runtimes: trying 3 reports again in 0 s (retry 1 of 5)\n",
+        GONE,
+        "runtimes: trying 1 report again in 0 s (retry 2 of 5)\n",
+    ], run
+
+# Those whose outcome is final are named before the wait, and Ctrl-C ends it.
+process, inbox = start("plain", {}, ["--retries", "1", "--wait", "60"], ["greylist"])
+assert process.stdout.readline() == "bob@tv.example: sent, 1 of 1 program flagged\n"
+assert process.stderr.readline() == GONE
+assert process.stderr.readline() == "runtimes: trying 1 report again in 60 s (retry 1 of 1)\n"
+process.send_signal(signal.SIGINT)
+assert process.wait(timeout=10) == -signal.SIGINT
+assert process.stderr.read() == "runtimes: ann@tv.example: not sent: the relay answered 450 greylisted\n"
+assert process.stdout.read() == "" and len(inbox) == 1
+
+# A certificate that isn't trusted is final.
+for security in ["starttls", "tls"]:
+    run, inbox = send(security, {}, RETRY_AT_ONCE)
+    assert run.returncode == 3 and "trying" not in run.stderr and not inbox, run
