@@ -4,6 +4,7 @@ import smtp
 import tasks
 import uuid
 import ./address { Address }
+import ./notice
 import ./relay { Fault, Outcome, Relay }
 import ./report { Report }
 
@@ -12,51 +13,39 @@ pub type Retries = Int where 0 <= it <= 5
 // `retries` is how many rounds may follow the first, and `wait` is the time before each of them.
 pub data Patience { retries: Retries, wait: Duration }
 
-// How far one report has got.
-type Progress =
-  | new
-  | waiting(Outcome)  // It deserves another try, and this is how its last round went.
-  | told
-
-// Calls `tell` once for each report, as soon as its outcome is final, so that a run that's
-// interrupted has still said who was mailed. Calls `announce` before each wait.
+// Tells the operator each report's outcome as soon as it's final, so that a run that's interrupted
+// has still said who was mailed. Returns those outcomes, in the reports' order.
 pub fn send_all(
   via: Relay,
   sender: Address,
   reports: [Report],
   patience: Patience,
-  announce: fn(Int, Int),
-  tell: fn(Report, Outcome),
-) {
-  var progress = List.filled(reports.size, Progress.new)
+) -> List<Outcome> {
+  // To begin with, every report deserves a try.
+  var outcomes = List.filled(reports.size, Outcome.not_sent("it hasn't been tried", :passing))
   for round in 0..patience.retries + 1 {
-    if round > 0 {
-      waiting = progress.count(state => state is :waiting(_))
-      if waiting == 0 or tasks.is_canceled() { break }
-      announce(waiting, round)
-      if tasks.sleep(patience.wait) is not :woke { break }
+    if round > 0 and not wait_to_retry(outcomes.count(deserves_another_try), round, patience) {
+      give_up(reports, outcomes)
+      break
     }
 
-    send_round(via, sender, reports, edit progress, is_last: round == patience.retries, tell: tell)
+    send_round(via, sender, reports, edit outcomes, is_last: round == patience.retries)
   }
 
-  // Reports are only left waiting if the run was interrupted.
-  for index, own in reports {
-    if progress[index] is :waiting(outcome) { tell(own, outcome) }
-  }
+  outcomes
 }
 
+// Tries the reports that deserve it, and replaces their outcomes.
 fn send_round(
   via: Relay,
   sender: Address,
   reports: [Report],
-  edit progress: [Progress],
+  edit outcomes: [Outcome],
   is_last: Bool,
-  tell: fn(Report, Outcome),
 ) {
   var stopped_by: Fault? = none
   for index, own in reports {
-    if progress[index] is :told { continue }
+    if not deserves_another_try(outcomes[index]) { continue }
 
     // Trying an unusable relay again would mean waiting out its timeout for every producer.
     outcome: Outcome = match stopped_by {
@@ -65,12 +54,22 @@ fn send_round(
     }
 
     if outcome is :unusable(_, fault) { stopped_by = fault }
-    if deserves_another_try(outcome) and not is_last {
-      progress[index] = :waiting(outcome)
-    } else {
-      progress[index] = :told
-      tell(own, outcome)
-    }
+    if is_last or not deserves_another_try(outcome) { notice.tell_outcome(own, outcome) }
+    outcomes[index] = outcome
+  }
+}
+
+// Returns false if no reports are waiting, or the run is interrupted.
+fn wait_to_retry(waiting: Int, retry: Int, patience: Patience) -> Bool {
+  if waiting == 0 or tasks.is_canceled() { return false }
+  notice.announce_retry(waiting, patience.wait, retry, patience.retries)
+  tasks.sleep(patience.wait) is :woke
+}
+
+// Names any reports that are still waiting.
+fn give_up(reports: [Report], outcomes: [Outcome]) {
+  for index, own in reports {
+    if deserves_another_try(outcomes[index]) { notice.tell_outcome(own, outcomes[index]) }
   }
 }
 

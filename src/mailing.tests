@@ -1,22 +1,23 @@
 import fake_net
-import system { FakeStdout }
+import system
 import ./samples
 import ./scripted_relay { Quirk, Reaction, ScriptedRelay, Treatment, local_relay }
 
-with fake_net, Stdout, Console = FakeStdout.new()
+// Standard output and standard error together, as the operator sees them.
+shared type Screen { lines: List<Text> = [] }
 
-fn send_example_day() -> List<Outcome> {
+Screen is Console, Log {
+  fn print(edit self, line: Str) { @lines.push(line) }
+  fn line(edit self, line: LogLine) { @lines.push("{line}".trim_prefix("runtimes: ")) }
+  fn record(self, _record: system.LogRecord) { panic("the program only logs lines") }
+  fn is_enabled(self, _level: system.LogLevel) -> Bool { true }
+}
+
+with fake_net, Console, Log = Screen {}
+
+fn send_example_day(retries: Retries = 0) -> List<Outcome> {
   sender = Address.read("desk@tv.example") else panic("that's an address")
-  var outcomes = List<Outcome>()
-  send_all(
-    local_relay(),
-    sender,
-    samples.reports(),
-    Patience { retries: 0, wait: 30s },
-    announce: (_, _) => panic("there's no retry to announce"),
-    tell: (_, outcome) => outcomes.push(outcome),
-  )
-  outcomes
+  send_all(local_relay(), sender, samples.reports(), Patience { retries, wait: 30s })
 }
 
 test "producers who are refused don't keep the others from their reports" {
@@ -27,7 +28,7 @@ test "producers who are refused don't keep the others from their reports" {
     ],
   }
 
-  expect server.serve(send_example_day) == [
+  expect server.serve(() => send_example_day()) == [
     :not_sent("the relay answered 550 no such user", :final),
     :not_sent("the relay answered 452 mailbox full", :passing),
     :sent,
@@ -38,7 +39,7 @@ test "producers who are refused don't keep the others from their reports" {
 test "an unusable relay is tried only once, and the reports that are left share its fault" {
   (answer, fault) = each(("554 go away", Fault.final), ("421 busy", Fault.passing))
   var server = ScriptedRelay { quirks: [Quirk { at: "greeting", reaction: :answer(answer) }] }
-  expect server.serve(send_example_day) == [
+  expect server.serve(() => send_example_day()) == [
     :unusable("the relay answered {answer}", fault),
     :not_sent("the relay wasn't tried again", fault),
     :not_sent("the relay wasn't tried again", fault),
@@ -56,7 +57,7 @@ test "however the relay treats each producer, nobody is mailed twice and each ou
     quirks: treatments.filter_map(((to, treatment)) => treatment.quirk(to)),
   }
 
-  outcomes = server.serve(send_example_day)
+  outcomes = server.serve(() => send_example_day())
   for index, (to, treatment) in treatments {
     copies = server.received.count(message => message.to == to)
     match treatment {
@@ -71,7 +72,7 @@ test "however the relay treats each producer, nobody is mailed twice and each ou
 
 test "a message has its own producer's report, as text and as HTML, and nobody else's" {
   var server = ScriptedRelay {}
-  _ = server.serve(send_example_day)
+  _ = server.serve(() => send_example_day())
   expect server.received.size == 3
   for message in server.received {
     for own in samples.reports() {
@@ -85,7 +86,7 @@ test "a message has its own producer's report, as text and as HTML, and nobody e
 
 test "a message asks for no automatic replies, and has an id of its own" {
   var server = ScriptedRelay {}
-  _ = server.serve(send_example_day)
+  _ = server.serve(() => send_example_day())
   expect server.received.all(message => message.text.contains("\nAuto-Submitted: auto-generated\r"))
   ids = server.received.filter_map(message => {
     message.text.lines().first_where(line => line.starts_with("Message-ID:")).map(line => copy line)
@@ -112,20 +113,20 @@ test "any title, and any address that's accepted, makes a plain ASCII message" (
 // What the relay does with one connection, and what the ticket on retries makes of that.
 table Session | at: Str | reaction: Reaction | result: Str | stops_round: Bool
     | deserves_retry: Bool {
-  accepts         | "QUIT"     | :hang_up               | "sent"        | false | false
-  is_busy         | "greeting" | :answer("421 busy")    | "not sent"    | true  | true
-  is_silent       | "greeting" | :stall                 | "not sent"    | true  | true
-  turns_away      | "greeting" | :answer("554 go away") | "not sent"    | true  | false
-  drops_hello     | "EHLO"     | :hang_up               | "not sent"    | true  | true
-  garbles_hello   | "EHLO"     | :answer("what?")       | "not sent"    | true  | false
-  drops_sender    | "MAIL"     | :reset                 | "not sent"    | false | true
-  defers_address  | "RCPT"     | :answer("450 later")   | "not sent"    | false | true
-  refuses_address | "RCPT"     | :answer("550 no")      | "not sent"    | false | false
-  stalls_at_data  | "DATA"     | :stall                 | "not sent"    | false | true
-  defers_message  | "."        | :answer("451 later")   | "not sent"    | false | true
-  refuses_message | "."        | :answer("554 spam")    | "not sent"    | false | false
-  drops_message   | "."        | :hang_up               | "unconfirmed" | false | false
-  ignores_message | "."        | :stall                 | "unconfirmed" | false | false
+  accepts         | "QUIT"     | :hang_up               | "sent"           | false | false
+  is_busy         | "greeting" | :answer("421 busy")    | "not sent"       | true  | true
+  is_silent       | "greeting" | :stall                 | "not sent"       | true  | true
+  turns_away      | "greeting" | :answer("554 go away") | "not sent"       | true  | false
+  drops_hello     | "EHLO"     | :hang_up               | "not sent"       | true  | true
+  garbles_hello   | "EHLO"     | :answer("what?")       | "not sent"       | true  | false
+  drops_sender    | "MAIL"     | :reset                 | "not sent"       | false | true
+  defers_address  | "RCPT"     | :answer("450 later")   | "not sent"       | false | true
+  refuses_address | "RCPT"     | :answer("550 no")      | "not sent"       | false | false
+  stalls_at_data  | "DATA"     | :stall                 | "not sent"       | false | true
+  defers_message  | "."        | :answer("451 later")   | "not sent"       | false | true
+  refuses_message | "."        | :answer("554 spam")    | "not sent"       | false | false
+  drops_message   | "."        | :hang_up               | "may or may not" | false | false
+  ignores_message | "."        | :stall                 | "may or may not" | false | false
 }
 
 // The relay accepts the mail on any connection after these.
@@ -140,21 +141,8 @@ fn relay_with(sessions: [Session]) -> ScriptedRelay {
 
 // Returns what the operator is told, in order.
 fn send_with_retries(retries: Retries) -> List<Text> {
-  sender = Address.read("desk@tv.example") else panic("that's an address")
-  send_all(
-    local_relay(),
-    sender,
-    samples.reports(),
-    Patience { retries, wait: 30s },
-    announce: (waiting, retry) => Console.print("retry {retry} of {waiting} reports"),
-    tell: (own, outcome) => Console.print(match outcome {
-      :sent => "{own.producer}: sent"
-      :not_sent(reason, _) | :unusable(reason, _) => "{own.producer}: not sent: {reason}"
-      :unconfirmed(_) => "{own.producer}: unconfirmed"
-    }),
-  )
-
-  Stdout.out.utf8_lossy().lines().map(line => copy line)
+  _ = send_example_day(retries)
+  Console.lines
 }
 
 const producers: List<Text> = ["ann@tv.example", "bob@tv.example", "cy@tv.example"]
@@ -182,7 +170,8 @@ fn model_of_rounds(sessions: [Session], retries: Int) -> (List<Text>, Int) {
 
     if again.is_empty() { return (lines, connections) }
     retry += 1
-    lines.push("retry {retry} of {again.size} reports")
+    reports = if again.size == 1 { "1 report" } else { "{again.size} reports" }
+    lines.push("trying {reports} again in 30 s (retry {retry} of {retries})")
     due = again
   }
 }
@@ -220,8 +209,8 @@ test "a waiting report outlasts a final fault that stops its round" {
   expect server.serve(() => send_with_retries(5)) == [
     "bob@tv.example: not sent: the relay answered 554 go away",
     "cy@tv.example: not sent: the relay wasn't tried again",
-    "retry 1 of 1 reports",
-    "retry 2 of 1 reports",
+    "trying 1 report again in 30 s (retry 1 of 5)",
+    "trying 1 report again in 30 s (retry 2 of 5)",
     "ann@tv.example: not sent: the relay answered 550 no",
   ]
 }
@@ -229,7 +218,7 @@ test "a waiting report outlasts a final fault that stops its round" {
 test "an interrupted round names the waiting reports, and announces no retry" {
   var server = relay_with([:defers_address, :accepts, :stalls_at_data])
   expect server.serve(() => tasks.limit_waits(10s, () => send_with_retries(5))) == [
-    "bob@tv.example: sent",
+    "bob@tv.example: sent, 1 of 1 program flagged",
     "cy@tv.example: not sent: the run was interrupted",
     "ann@tv.example: not sent: the relay answered 450 later",
   ]

@@ -2,11 +2,11 @@ import cli
 import io
 import settings
 import sockets
-import system
 import ./address { Address }
 import ./mailing { Patience, Retries }
+import ./notice { complain }
 import ./program_log
-import ./relay { Login, Outcome, Relay, Security }
+import ./relay { Login, Relay, Security }
 import ./report { Report }
 import ./schedule { Schedule }
 import ./sheet
@@ -206,35 +206,8 @@ fn send_reports(via: Relay, sender: Address, reports: [Report], patience: Patien
   claim (result == 0)
     == every own in reports { Relay.deliver(recipient: own.producer) returned :sent }
 
-  var exit_code: u8 = 0
-  mailing.send_all(
-    via,
-    sender,
-    reports,
-    patience,
-    announce: (waiting, retry) => announce_retry(waiting, retry, patience),
-    tell: (own, outcome) => {
-      print_outcome(own, outcome)
-      if outcome is not :sent { exit_code = exit_not_all_sent }
-    },
-  )
-
-  exit_code
-}
-
-fn announce_retry(waiting: Int, retry: Int, patience: Patience) {
-  reports = waiting.with_noun("report", "reports")
-  complain(
-    "trying {reports} again in {patience.wait.seconds()} s (retry {retry} of {patience.retries})"
-  )
-}
-
-fn print_outcome(own: Report, outcome: Outcome) {
-  match outcome {
-    :sent => Console.print("{own.producer}: sent, {own.summary()}")
-    :not_sent(reason, _) | :unusable(reason, _) => complain("{own.producer}: not sent: {reason}")
-    :unconfirmed(reason) => complain("{own.producer}: may or may not have been sent: {reason}")
-  }
+  outcomes = mailing.send_all(via, sender, reports, patience)
+  if outcomes.all(outcome => outcome is :sent) { 0 } else { exit_not_all_sent }
 }
 
 fn run(command: Command) -> u8 {
@@ -289,9 +262,6 @@ fn run(command: Command) -> u8 {
     }
   }
 }
-
-// Prints one line on standard error, with any control characters escaped.
-fn complain(message: Str) { Log.line("runtimes: {system.unquoted_line(message)}") }
 
 fn main() -> u8 {
   claim if result == 0 and run called { run returned 0 }
