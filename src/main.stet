@@ -55,18 +55,13 @@ type Stop { exit_code: u8, messages: List<Text> }
 // These rules hold for the whole program, which has no other way to the network.
 claim never uses network except [Relay.deliver]
 
-// Nobody is mailed from a file that has a mistake, and nobody is mailed twice.
+// Nobody is mailed from a file that has a mistake.
 claim before Relay.deliver(_, _, _, _) {
   Schedule.parse returned _ and program_log.parse returned _
 }
 
-claim before Relay.deliver(_, _, to, _) { is_untried(to) }
-
-spec fn is_untried(producer: Address) -> Bool {
-  every spelling: Address {
-    if spelling.is_same_person(producer) { not Relay.deliver(recipient: spelling) called }
-  }
-}
+// Nobody is mailed twice: a report is only tried again if each try so far met a passing fault.
+claim before Relay.deliver(_, _, to, _) { mailing.has_only_met_passing_faults(to) }
 
 // Nobody is mailed from a log with a row that's more than 12 hours over its slot.
 claim before Relay.deliver(_, _, _, _) {
@@ -196,9 +191,6 @@ fn read_login(name: Text?) -> Login? {
 fn send_reports(via: Relay, sender: Address, reports: [Report], patience: Patience) -> u8 {
   proved require report.is_one_each(reports)
 
-  // The proof of the same rule for the whole program needs this.
-  claim before Relay.deliver(_, _, to, _) { is_untried(to) }
-
   // Everyone is tried, whoever is refused, unless the relay itself can't be used.
   claim Relay.deliver returned :unusable(_, _)
     or every own in reports { Relay.deliver(recipient: own.producer) called }
@@ -214,6 +206,18 @@ fn run(command: Command) -> u8 {
   claim if command is :check(_, _) { Relay.deliver never called }
   claim before Relay.deliver(_, _, to, _) {
     command is :send(_, _, options) and is_chosen(to, options.only)
+  }
+
+  // No report is tried more than N + 1 times.
+  claim before Relay.deliver(_, _, to, _) {
+    command is :send(_, _, options) and Relay.deliver(recipient: to).calls.size <= options.retries
+  }
+
+  // Every producer who was meant to be mailed gets exactly one line about their report.
+  claim if succeeds and command is :send(_, _, _) {
+    any choose_reports(_, _) returned chosen {
+      every own in chosen { notice.tell_outcome(own).calls.size == 1 }
+    }
   }
 
   // A run that stops, with 1 or 2, gives no warnings.
@@ -266,6 +270,7 @@ fn run(command: Command) -> u8 {
 fn main() -> u8 {
   claim if result == 0 and run called { run returned 0 }
 
+  proof unfold run  // The rules for the whole program depend on what it does.
   command = cli.read<Command>("runtimes") catch e { return cli.report(e) }
   run(command) catch stop {
     for message in stop.messages { complain(message) }

@@ -38,6 +38,7 @@ pub spec fn Report.is_whole(self, log: [Program]) -> Bool {
 
 // No producer has two of the reports.
 pub spec fn is_one_each(reports: [Report]) -> Bool {
+  opaque
   every i in 0..reports.size {
     every j in 0..i { not reports[i].producer.is_same_person(reports[j].producer) }
   }
