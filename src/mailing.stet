@@ -44,7 +44,6 @@ pub fn send_all(
   // To begin with, every report deserves a try.
   var outcomes = List.filled(reports.size, Outcome.not_sent("it hasn't been tried", :passing))
   for round in 0..patience.retries + 1 {
-    invariant outcomes.size == reports.size
     invariant every i in 0..reports.size { tries(reports[i].producer) <= round }
     invariant every i in 0..reports.size { (outcomes[i] is :sent) == was_accepted(reports[i]) }
     invariant every i in 0..reports.size {
@@ -113,7 +112,6 @@ fn send_round(
 
   var stopped_by: Fault? = none
   for index, own in reports {
-    invariant outcomes.size == reports.size
     invariant every i in 0..reports.size {
       if i < index and is_passing((old outcomes)[i]) {
         had_turn(reports[i], outcomes[i], is_last)
@@ -123,11 +121,6 @@ fn send_round(
     }
 
     invariant (stopped_by is none) == not Relay.deliver returned :unusable(_, _)
-    invariant if stopped_by is none {
-      every i in 0..index {
-        if is_passing((old outcomes)[i]) { Relay.deliver(recipient: reports[i].producer) called }
-      }
-    }
 
     if not deserves_another_try(outcomes[index]) { continue }
 

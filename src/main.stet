@@ -135,13 +135,7 @@ fn read_day(log_file: cli.File, schedule_file: cli.File) -> Day {
 fn warn_of_unlogged(schedule_file: cli.File, unlogged: [schedule.Entry]) {
   claim every listed: schedule.Entry { unlogged.has(listed) == warn_of_slot(entry: listed) called }
 
-  for index, entry in unlogged {
-    invariant every listed: schedule.Entry {
-      unlogged[..index].has(listed) == warn_of_slot(entry: listed) called
-    }
-
-    warn_of_slot(schedule_file, entry)
-  }
+  for entry in unlogged { warn_of_slot(schedule_file, entry) }
 }
 
 fn warn_of_slot(schedule_file: cli.File, entry: schedule.Entry) {
