@@ -8,6 +8,8 @@
 - Should a TLS handshake that the relay cuts off be tried again? The TLS library gives one error for
   a relay that hangs up, one that rejects the handshake and one that doesn't speak TLS. All three are
   tried again, so `--security tls` on the wrong port uses up the retries.
+- Does "554 no recipients" count as a 5xx answer, for rule 12, when it only follows from a 4xx to a
+  command that was sent with it? That's how a relay greylists, so the first refusal alone counts.
 
 ## Rules that must always hold
 

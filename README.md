@@ -26,10 +26,11 @@ To mail them, name your relay and the desk's address. This is for an unencrypted
 - `--security` is `starttls` (the default), `tls` (usual on port 465) or `plain`.
 - `--user NAME` signs in, with the password in the variable `SMTP_PASSWORD`.
 - `--only ADDRESS`, which can be repeated, mails just those producers, in any letter case.
+- `--retries N`, from 0 (the default) to 5, tries again up to N times after a passing fault.
+- `--wait SECONDS`, from 0 to 600, is the time before each retry. The default is 30.
 
 It prints a line for each producer, saying whether their report was sent, even if you stop it with
-Ctrl-C. It doesn't retry or remember earlier runs, so use `--only` to send again to those who were
-missed.
+Ctrl-C. It doesn't remember earlier runs, so use `--only` to send again to those who were missed.
 
 If you move the program, keep the TLS helper that's built beside it in the same folder.
 
@@ -40,6 +41,22 @@ If you move the program, keep the TLS helper that's built beside it in the same 
 | 2 | An option is wrong, or a file can't be read. Nothing was mailed. |
 | 3 | Some reports weren't sent, or the relay didn't confirm them. |
 | 101 | Standard output couldn't be written, or the program hit a bug. Reports may have been mailed. |
+
+## Trying again
+
+With `--retries`, sending goes in rounds. A report deserves another try if the relay answered with a
+4xx code, or the connection couldn't be made, broke or timed out. So do the reports that such a
+fault left untried. After a round, `send` says this on standard error, waits, and tries just those:
+
+    runtimes: trying 2 reports again in 30 s (retry 1 of 3)
+
+Other failures, such as a 5xx answer or a bad certificate, are final. So is a report that "may or
+may not have been sent", because the connection broke or timed out once the relay had all of it.
+Trying that again could mail its producer twice.
+
+A producer's one line comes as soon as their outcome is final, and gives their last round's reason.
+The exit code is 0 if every report was accepted in some round. Ctrl-C during a wait stops the run at
+once, and names the waiting reports as not sent.
 
 ## The files
 
@@ -145,6 +162,12 @@ Of the mail:
 
 - Nothing is mailed unless both files were accepted, and `check` never uses the network.
 - A run mails no producer twice, and none that `--only` leaves out, however their address is cased.
+  A report is only tried again if each earlier try counted as not sent, with a passing fault.
+- No report is tried more than N + 1 times, and without `--retries` there's no wait. Which faults
+  count as passing, and so that a 5xx answer is final, is only tested, with every error code. So are
+  the waits, and that each report that deserves another try gets one, against a plain model.
+- Each producer who was meant to be mailed has their outcome told exactly once, even if the sending
+  is interrupted. That line's words, and when it comes, are only tested.
 - Each message is written from its recipient's report, which has all of their programs, in the log's
   order, and nobody else's. It goes to the address in the first of them. Turning that report into a
   message is only tested.
