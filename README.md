@@ -138,12 +138,12 @@ Proved for every input, of the files:
   its words, line and order, are only tested.
 - A cell is accepted as a label exactly when it's written as one, is in range and doesn't name a
   skipped frame, and it's read as the digits say. Reading addresses, slot lengths and tolerances is
-  only tested, except that a time in the report's own format reads back the same. That a part is
-  written exactly as `N of M` is checked on every call, and that each such part is accepted is only
-  tested, with all of them.
+  only tested, except that a time in the report's own format reads back the same.
+- That a part is written exactly as `N of M` is checked each time one is read. That every such part
+  is accepted is only tested, with all of them.
 - Before any report is printed or mailed, each slot in the schedule is either named by the log or
-  warned of, and never both. A run that's stopped by its files or its options warns of none. The
-  warnings' words, line numbers and order are only tested.
+  picked for a warning, and never both. A run that's stopped by its files or its options warns of
+  none.
 
 Of the lengths and the reports:
 
@@ -161,24 +161,31 @@ Of the lengths and the reports:
 Of the mail:
 
 - Nothing is mailed unless both files were accepted, and `check` never uses the network.
-- A run mails no producer twice, and none that `--only` leaves out, however their address is cased.
-  A report is only tried again if each earlier try counted as not sent, with a passing fault.
-- No report is tried more than N + 1 times, and without `--retries` there's no wait. Which faults
-  count as passing, and so that a 5xx answer is final, is only tested, with every error code. So are
-  the waits, and that each report that deserves another try gets one, against a plain model.
-- Each producer who was meant to be mailed has their outcome told exactly once, even if the sending
-  is interrupted. That line's words, and when it comes, are only tested.
 - Each message is written from its recipient's report, which has all of their programs, in the log's
   order, and nobody else's. It goes to the address in the first of them. Turning that report into a
   message is only tested.
+- A run mails no producer twice, and none that `--only` leaves out, however their address is cased.
+- Every producer is tried at least once, unless the relay was found unusable or the run was
+  interrupted. That refusing one producer doesn't stop the rest is only tested, with every error
+  code.
+- A try only counts as not sent if the message was never finished, or the relay answered it with an
+  error. The reverse isn't proved: a report that never reached the relay can still be called "may or
+  may not have been sent".
+- A report is only tried again if each earlier try counted as not sent, with a passing fault. Which
+  faults count as passing is only tested, with every error code. So it isn't proved that a 5xx
+  answer is final.
+- No report is tried more than N + 1 times, and without `--retries` there's no wait. That each
+  report that deserves another try gets one, and the length of the waits, are only tested.
+- Each producer who was meant to be mailed is picked for exactly one line, even if the sending is
+  interrupted. That a line on standard error gives their true outcome, "not sent" or "may or may not
+  have been sent", is only tested.
 - `send` only names a producer on standard output once the relay has accepted their report, and only
   exits with 0 if it accepted one for everyone who was meant to get one.
-- A delivery only counts as not sent if the message was never finished, or the relay answered it
-  with an error. The words for that, and for an unconfirmed one, are only tested.
-- Every producer is tried unless the relay was found unusable, as it is once the run is interrupted.
-  That refusing a producer doesn't count as that is only tested, with every error code.
 - The password is only given after a TLS handshake has succeeded, and so is a message, unless the
-  operator chose `plain`.
+  operator chose `plain`. That a bad certificate is refused is only tested.
+
+The proofs cover which slots are picked for a warning, and which producers for a line. That these
+are then printed, in the right words and order, is only tested.
 
 The proofs about mail stop at the SMTP client: they cover what it's given, and what's made of its
 answers. Carrying its bytes to and from the relay, and the time limits, are only tested, against a
