@@ -90,3 +90,63 @@ These follow README.md or NOTES.md, or aren't settled by them, but could hurt a 
 - **Rows that are pasted twice count twice,** with no warning, unless they have parts.
 - **If standard output is on a full disk, the mail still goes out, but nobody's "sent" line does.**
   The exit code is 101, and an operator who runs it again mails everyone twice.
+
+## 2027-01-07, at 714d59a
+
+A second review of the same code, which looked where the first didn't. It found no new kind of bug,
+but bug 1 above reaches further than it says. Both of the bugs above are still there.
+
+### What I tried
+
+All of it was on the built program, with a scripted relay on the loopback address.
+
+- The messages as they arrive, decoded: 24 odd titles, such as control characters, other scripts,
+  SMTP commands and 100,000 letters, and 23 odd addresses, both as a producer and as `--from`.
+- Signing in by LOGIN, with a fault at each of its steps, and odd passwords, users and offers. IPv6,
+  TLS 1.2, a certificate for another host, and a TLS helper that's missing or is killed.
+- Answers that are bare, long, in several lines or dripped. A 354 after a refused envelope, and a
+  reset right after the last answer (4,800 sessions, and every line was true).
+- Signals to the whole process group, with and without TLS, a run that's suspended for 70 s, closed
+  output, and empty, repeated or misspelled options.
+- Byte-order marks, odd line endings, line numbers below wrapped cells, and 26 odd schedule rows.
+- With `check`, 300,000 rows, mistakes, warnings or parts, and 16,384 columns (each within 1 s). With
+  `send`, one report of 50 MB (0.6 s), and 5,000 reports by STARTTLS (8 s).
+
+### Bugs
+
+**1. A 421 in two lines is taken as final if it closely follows the answer to MAIL or RCPT.**
+
+Use the files and the command of bug 1 above. The relay doesn't offer PIPELINING. On its first
+connection, it answers MAIL or RCPT with this, in one write, and hangs up:
+
+    250 ok\r\n421-4.3.2 shutting down\r\n421 4.3.2 try later\r\n
+
+- Right: ann's report is tried again and sent, and the exit code is 0. The ticket and README.md give
+  another try after a 4xx answer, and any answer may have several lines (RFC 5321, 4.2.1).
+- Seen, in plain text and with STARTTLS: bob's is sent, there's no retry, the exit code is 3, and
+
+      runtimes: ann@tv.example: not sent: the relay's answer isn't SMTP
+
+It's retried if the 421 has one line, if it comes 50 ms later, or if the relay offers PIPELINING.
+
+### For the owner to decide
+
+These are in addition to the seven above.
+
+- **A slot that's far too long is believed.** If a spreadsheet saves 22 minutes as `22:00:00`, a
+  program that fits is reported as 77,879.948 s UNDER, with no warning. Swapped points in that slot
+  aren't caught either.
+- **A good file can be refused for a note with a line break.** In a log with a sixth column, the
+  quoted note `Guests: Ann, Bob, Cy, Di`, with `Music: Ed, Flo, Gus` on its next line, "seems to hide
+  a row", and stops all of the mail. In a schedule with a fourth column, three commas are enough.
+- **A file that's cut off in its last cell can be accepted,** with no warning. A tolerance of `10`
+  that's cut to `1` flags a program that fits. With `producer` as the last column, a report went to
+  `ann@tv.exam`. The only sign is that the file doesn't end in a line break.
+- **Ctrl-C with `send … 2>&1 | tee run.txt` loses the lines about the reports that are left,** since
+  it stops `tee` too. One that the relay already had got no line, so the operator would send it again.
+- **Ctrl-C in a later round drops the waiting reports' reasons.** After a 450 in the first round,
+  their lines say "the relay wasn't tried again". NOTES.md can be read as keeping the 450.
+- **A relay that greets and then stalls at MAIL costs a minute for every producer.** Three took 180 s.
+  Only a stall before MAIL ends the round.
+- **A `part` heading with a zero-width space after it is ignored,** as a misspelled one is, though it
+  looks right. Each part is then reported as UNDER.
