@@ -2,14 +2,7 @@
 
 ## Open questions about the spec
 
-- Should a report be tried again if the connection broke or timed out after the relay had all of it?
-  The ticket on retries names those faults, but the relay may have delivered it, and rule 7 says that
-  nobody is mailed twice. So it isn't, and its line still says "may or may not have been sent".
-- Should a TLS handshake that the relay cuts off be tried again? The TLS library gives one error for
-  a relay that hangs up, one that rejects the handshake and one that doesn't speak TLS. All three are
-  tried again, so `--security tls` on the wrong port uses up the retries.
-- Does "554 no recipients" count as a 5xx answer, for rule 12, when it only follows from a 4xx to a
-  command that was sent with it? That's how a relay greylists, so the first refusal alone counts.
+None.
 
 ## Rules that must always hold
 
@@ -85,6 +78,8 @@
 - A report deserves another try after a 4xx answer, even to the sign-in, or if the connection
   couldn't be made, broke or timed out before the message went out. Any other failure is final, such
   as an answer that isn't SMTP, or a relay that wants a client certificate.
+- A TLS handshake that the relay cuts off is tried again. So is one that it rejects or doesn't
+  understand, which looks the same, so `--security tls` on the wrong port uses up the retries.
 - Of commands that are sent together, the first that's refused decides that. So a 450 for the
   producer is tried again though "554 no recipients" follows it, and a 550 is final though a 421 or
   a hang-up follows it. A 5xx to EHLO is final unless the relay goes on to answer HELO.
