@@ -240,6 +240,31 @@ test "a mistake between parts stops all of the mail" with scenarios {
   })
 }
 
+test "parts under a misspelled heading stop all of the mail" with scenarios {
+  log = """
+    program,producer,slot,in,out,{each("parts", "Part No", "part\u{200b}", "Part\u{200b}")}
+    Quiz,ann@tv.example,h,10:00:00;00,10:30:00;00,1 of 2
+    Quiz,ann@tv.example,h,10:35:00;02,11:05:00;02,2 of 2
+    """
+  with_example_day(() => {
+    since = checkpoint()
+    write_file("log", log)
+    write_file("slots", "slot,length,tolerance\nh,1:00:00,1\n")
+    refusal = CommandResult {
+      exit_code: 1,
+      stderr: """
+        runtimes: log:2: "1 of 2" looks like a part, but no column is headed "part"
+        runtimes: log:3: "2 of 2" looks like a part, but no column is headed "part"
+
+        """,
+    }
+
+    expect run_command("check log slots") == refusal
+    expect send() == refusal
+    expect since.outgoing_calls("MAIL").is_empty()
+  })
+}
+
 test "a program may run exactly 12 hours over its slot, whatever the tolerance" with scenarios {
   with_example_day(() => {
     write_file(
