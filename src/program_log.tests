@@ -121,3 +121,67 @@ test "two part columns are a mistake, as two of any other column that's used are
   repeated = mistakes_in("program,producer,slot,in,out,part,PART")
   expect repeated.size == 1 and repeated == mistakes_in("program,producer,slot,in,out,out")
 }
+
+// Headings other than `part` itself.
+table Heading   | text: Str      | begins_with_part: Bool {
+  plural        | "parts"        | true
+  numbered      | "Part No"      | true
+  shouted       | " PART# "      | true
+  has_invisible | "part\u{200b}" | true
+  partner       | "Partner"      | true
+  episode       | "episode"      | false
+  has_it_inside | "Department"   | false
+  cut_short     | "par"          | false
+  unnamed       | ""             | false
+}
+
+table Cell     | text: Str        | part: Str? {
+  first        | "1 of 2"         | "1 of 2"
+  only         | "1 of 1"         | "1 of 1"
+  padded       | " 9 of 99\u{a0}" | "9 of 99"
+  empty        | ""               | none
+  studio       | "Studio 1"       | none
+  past_the_end | "3 of 2"         | none
+  zero_padded  | "01 of 2"        | none
+}
+
+data Column { heading: Heading, cell: Cell }
+
+test "a row is refused exactly when it gives a part that would otherwise be ignored" (
+  left: List<Column>,
+  right: List<Column>,
+) {
+  has_part_column = each(false, true)
+  var headings: List<Text> = ["program,producer,slot,in,out"]
+  var cells: List<Text> = ["Quiz,ann@tv.example,hour,10:00:00;00,10:30:00;00"]
+  if has_part_column {
+    headings.push("part")
+    cells.push("")
+  }
+
+  headings =
+    left.map(own => copy own.heading.text) + headings + right.map(own => copy own.heading.text)
+  cells = left.map(own => copy own.cell.text) + cells + right.map(own => copy own.cell.text)
+
+  var expected = List<Text>()
+  for own in left + right {
+    if not has_part_column and own.heading.begins_with_part and own.cell.part is some(part) {
+      expected.push("2: \"{part}\" looks like a part, but no column is headed \"part\"")
+      break
+    }
+  }
+
+  expect mistakes_in("{headings.join(",")}\n{cells.join(",")}") == expected
+}
+
+test "a part with no column of its own is judged where a row's part is" {
+  log = """
+    parts,program,producer,slot,in,out
+    1 of 2,A,ann@tv.example,hour,10:00:00;00,11:01:00;00
+    2 of 2,A,ann@tv.example,hour,11:00:00;00,10:00:00;00
+    """
+  expect mistakes_in(log) == [
+    `2: out "11:01:00;00" names a frame that drop-frame timecode skips`,
+    `3: "2 of 2" looks like a part, but no column is headed "part"`,
+  ]
+}
