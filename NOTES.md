@@ -27,7 +27,9 @@ None.
    warned of, and never both.
 10. Nobody is mailed from a log where a program has a missing, repeated or overlapping part, or two
     producers.
-11. A log without parts is checked and reported just as if there were no such thing as a part.
+11. A log without parts is checked and reported just as if there were no such thing as a part. The
+    one exception is that, with no `part` column, a valid `N of M` under a heading that begins with
+    `part` is a mistake.
 12. With `--retries N`, no report is tried more than N + 1 times, or again after a 5xx answer.
 13. Every producer who was meant to be mailed gets exactly one line about their report.
 14. Without `--retries`, there's one round of sending, and no wait.
@@ -59,6 +61,8 @@ None.
   anyone twice.
 - The log's mistakes are listed once the schedule has none. A row shows only its first mistake, and
   its part and then its length are judged last. Nothing below a line of broken CSV is checked.
+- A part under a misspelled heading is judged where a row's part is. If a row has several, the
+  leftmost is named.
 - Mistakes between parts are listed, in line order, once no row has one of its own. A program shows
   only the first that applies: another producer, another total, a repeat, a missing part, an overlap.
 - Warnings are in the schedule's order, and come before any report is printed or mailed. They go by

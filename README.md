@@ -117,6 +117,14 @@ These are the limits. A log that breaks one has a mistake, and nobody is mailed.
 A part or a break may cross midnight, and another program may air in a break. The limit of 12 hours
 over the slot judges each row alone, and never the sum.
 
+In a log with no `part` column, a row is a mistake if it has a valid `N of M` under a heading that
+begins with `part`, in any case, such as `parts` or `Part No`:
+
+    runtimes: log.csv:2: "1 of 2" looks like a part, but no column is headed "part"
+
+That's the only misspelling that's caught. Under any other heading, such as `episode` or `prat`, the
+cell is ignored, and each row is checked against the whole slot as a program by itself.
+
 ## What's proved, and what's only tested
 
 Proved for every input, of the files:
@@ -140,7 +148,7 @@ Proved for every input, of the files:
   skipped frame, and it's read as the digits say. Reading addresses, slot lengths and tolerances is
   only tested, except that a time in the report's own format reads back the same.
 - That a part is written exactly as `N of M` is checked each time one is read. That every such part
-  is accepted is only tested, with all of them.
+  is accepted is only tested, with all of them. So is catching one under a misspelled heading.
 - Before any report is printed or mailed, each slot in the schedule is either named by the log or
   picked for a warning, and never both. A run that's stopped by its files or its options warns of
   none.

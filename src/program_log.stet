@@ -125,6 +125,12 @@ fn parse_label(row: Row, column: Str) -> Label {
 fn parse_part(row: Row) -> Part? {
   claim if succeeds { result?.text() == row.optional_cell("part") }
 
+  // If a misspelled heading were ignored, each part would be checked against the whole slot.
+  if not row.has_column("part")
+      and row.cells_under("part").filter_map(Part.parse).first() is some(stray) {
+    fail sheet.BadRow { message: "\"{stray}\" looks like a part, but no column is headed \"part\"" }
+  }
+
   text = try row.optional_cell("part")
   Part.parse(text) else fail row.refuse("part", "isn't a part, such as 2 of 3")
 }

@@ -29,9 +29,21 @@ pub fn Row.optional_cell(self, column: Str) -> Text? {
   claim if result is some(text) { @cell(column) == text }
   claim if @names.has(column) and @cell(column) returns text { result == text }
 
-  if not @names.has(column) { return none }
+  if not @has_column(column) { return none }
   text = @trimmed(column)
   if text.is_blank() { none } else { text }
+}
+
+pub fn Row.has_column(self, column: Str) -> Bool { @names.has(column) }
+
+// The cells whose column's name begins with `prefix`, without the space around them.
+pub fn Row.cells_under(self, prefix: Str) -> List<Text> {
+  var found = List<Text>()
+  for index, name in @names {
+    if name.starts_with(prefix) { found.push(unicode.trim(@cells[index])) }
+  }
+
+  found
 }
 
 pub fn Row.refuse(self, column: Str, reason: Str) -> BadRow {
