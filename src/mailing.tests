@@ -204,6 +204,21 @@ test "a report that never gets through is tried once in each round" {
   }
 }
 
+test "a 421 that arrives with the answer before it loses nobody's report" {
+  (at, words) = each(
+    ("greeting", "220 hi\r\n421 shutting down\r\n"),
+    ("EHLO", "250 ok\r\n421 shutting down\r\n"),
+    ("MAIL", "250 ok\r\n421-shutting down\r\n421 try later\r\n"),
+    ("RCPT", "250 ok\r\n421-shutting down\r\n421 try later\r\n"),
+  )
+  var server = ScriptedRelay {
+    quirks: [Quirk { at, reaction: :shut_down(words, ""), connection: 1 }],
+  }
+
+  expect server.serve(() => send_example_day(retries: 2)) == [:sent, :sent, :sent]
+  expect server.received.map(message => message.to).sorted() == producers
+}
+
 test "a waiting report outlasts a final fault that stops its round" {
   var server = relay_with([:defers_address, :turns_away, :defers_message, :refuses_address])
   expect server.serve(() => send_with_retries(5)) == [

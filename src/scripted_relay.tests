@@ -6,8 +6,9 @@ import ./relay { Relay, Security }
 
 pub type Reaction =
   | answer(Text)
-  | delay(Duration)    // Gives the usual answer, that much later.
+  | delay(Duration)  // Gives the usual answer, that much later.
   | trickle(Duration)  // The same, but the answer has two lines, and the first comes halfway.
+  | shut_down(now: Text, later: Text)  // Writes these 50 ms apart, hears no more, and hangs up.
   | hang_up
   | reset
   | stall
@@ -47,6 +48,7 @@ pub data ScriptedRelay {
   received: List<Message> = [],  // Every whole message, whatever the answer to it was.
   recipient: Text = "",
   is_in_message: Bool = false,
+  is_shutting_down: Bool = false,
 }
 
 pub fn local_relay(security: Security = :plain) -> Relay {
@@ -76,8 +78,11 @@ fn ScriptedRelay.hear(edit self, event: PeerEvent, edit bytes: List<u8>) -> List
   if event.kind is :opened {
     @connections += 1
     @is_in_message = false
+    @is_shutting_down = false
     return @react("greeting", "220 relay.example")
   }
+
+  if @is_shutting_down { return [] }
 
   if @is_in_message {
     text = test_peers.read_until(edit bytes, "\r\n.\r\n") else return []
@@ -109,7 +114,7 @@ fn ScriptedRelay.quirk_at(self, at: Str) -> Quirk? {
   })
 }
 
-fn ScriptedRelay.react(self, at: Str, usual: Str) -> List<Step> {
+fn ScriptedRelay.react(edit self, at: Str, usual: Str) -> List<Step> {
   quirk = @quirk_at(at) else return [test_peers.send(0, "{usual}\r\n")]
   match quirk.reaction {
     :answer(text) => [test_peers.send(0, "{text}\r\n")]
@@ -118,6 +123,10 @@ fn ScriptedRelay.react(self, at: Str, usual: Str) -> List<Step> {
       test_peers.send(time.ms() / 2, "{usual[..3]}-wait\r\n"),
       test_peers.send(time.ms() / 2, "{usual}\r\n"),
     ]
+    :shut_down(now, later) => {
+      @is_shutting_down = true
+      [test_peers.send(0, now), test_peers.send(50, later), Step { action: :close }]
+    }
     :hang_up => [Step { action: :close }]
     :reset => [Step { after_ms: 10, action: :reset }]  // At once, it would lose earlier answers.
     :stall => []
