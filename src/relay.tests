@@ -309,3 +309,72 @@ test "a message is sent only once the login is accepted, and a refusal doesn't s
   expect outcome_of_sign_in("AUTH GSSAPI", "235 welcome")
     == :unusable("the relay doesn't offer to sign in by password", :final)
 }
+
+// What an outcome means for the rounds, whatever its reason.
+type Meaning = sent | try_again | end_round_and_try_again | give_up | unknown
+
+fn Outcome.meaning(self) -> Meaning {
+  match self {
+    :sent => :sent
+    :not_sent(_, :passing) => :try_again
+    :unusable(_, :passing) => :end_round_and_try_again
+    :not_sent(_, :final) | :unusable(_, :final) => :give_up
+    :unconfirmed(_) => :unknown
+  }
+}
+
+// Each answer in a session, and what it means if a 421 comes next. `auth` is how the client signs
+// in.
+table Turn          | security: Security | auth: Str | at: Str    | answer: Str                | with_421: Meaning {
+  greeting          | :plain             | ""        | "greeting" | "220 hi"                   | :end_round_and_try_again
+  greeting_in_tls   | :tls               | ""        | "greeting" | "220 hi"                   | :end_round_and_try_again
+  turned_away       | :plain             | ""        | "greeting" | "554 go away"              | :give_up
+  hello             | :plain             | ""        | "EHLO"     | "250-hi\r\n250 PIPELINING" | :try_again
+  hello_refused     | :plain             | ""        | "EHLO"     | "502 no"                   | :end_round_and_try_again
+  offer_of_tls      | :starttls          | ""        | "EHLO"     | "250-hi\r\n250 STARTTLS"   | :end_round_and_try_again
+  ready_for_tls     | :starttls          | ""        | "STARTTLS" | "220 ready"                | :end_round_and_try_again
+  offer_of_auth     | :tls               | "PLAIN"   | "EHLO"     | "250-hi\r\n250 AUTH PLAIN" | :end_round_and_try_again
+  asks_for_user     | :tls               | "LOGIN"   | "AUTH"     | "334 VXNlcm5hbWU6"         | :end_round_and_try_again
+  signed_in         | :starttls          | "PLAIN"   | "AUTH"     | "235 welcome"              | :try_again
+  wrong_password    | :starttls          | "PLAIN"   | "AUTH"     | "535 wrong"                | :give_up
+  sender            | :plain             | ""        | "MAIL"     | "250 ok"                   | :try_again
+  sender_refused    | :plain             | ""        | "MAIL"     | "550 no"                   | :give_up
+  recipient         | :plain             | ""        | "RCPT"     | "250 ok"                   | :try_again
+  recipient_refused | :plain             | ""        | "RCPT"     | "550 no"                   | :give_up
+  go_ahead          | :plain             | ""        | "DATA"     | "354 go ahead"             | :try_again
+  accepted          | :plain             | ""        | "."        | "250 queued"               | :sent
+  message_refused   | :plain             | ""        | "."        | "554 spam"                 | :give_up
+}
+
+// The relay gives that turn's answer with `now`, writes `later` a moment later, and hangs up.
+fn Turn.outcome(self, has_pipelining: Bool, now: Str, later: Str) -> Outcome {
+  pipelining = if has_pipelining { "250-PIPELINING\r\n" } else { "" }
+  offers = "250-hi\r\n{pipelining}250-AUTH {@auth}\r\n250 STARTTLS"
+  var server = ScriptedRelay {
+    quirks: [
+      Quirk { at: @at, reaction: :shut_down("{@answer}\r\n{now}", later) },
+      Quirk { at: "EHLO", reaction: :answer(offers) },
+    ],
+  }
+
+  var via = local_relay(@security)
+  if @auth != "" {
+    via.login = Login { user: "desk", password: settings.Secret.of("sesame") }
+  }
+
+  server.serve(() => deliver_to_ann(via))
+}
+
+test "at any step, a 421 counts the same however much of it arrives with the answer before it" {
+  turn = each(Turn.all)
+  has_pipelining = each(false, true)
+  farewell = each("421\r\n", "421 bye\r\n", "421-a\r\n421 b\r\n")
+  for cut in 0..=farewell.size {
+    expect turn.outcome(has_pipelining, farewell[..cut], farewell[cut..]).meaning() == turn.with_421
+  }
+}
+
+test "any other answer that comes before it's asked for isn't believed" {
+  turn = each(Turn.greeting, Turn.hello, Turn.ready_for_tls, Turn.signed_in, Turn.go_ahead)
+  expect turn.outcome(false, each("250 ok\r\n", "250 ok\r\n421 bye\r\n"), "").meaning() == :give_up
+}
