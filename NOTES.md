@@ -84,6 +84,7 @@ None.
   as an answer that isn't SMTP, or a relay that wants a client certificate.
 - A TLS handshake that the relay cuts off is tried again. So is one that it rejects or doesn't
   understand, which looks the same, so `--security tls` on the wrong port uses up the retries.
+- At any step, a 421 that arrives with the answer before it counts as it would a moment later.
 - Of commands that are sent together, the first that's refused decides that. So a 450 for the
   producer is tried again though "554 no recipients" follows it, and a 550 is final though a 421 or
   a hang-up follows it. A 5xx to EHLO is final unless the relay goes on to answer HELO.

@@ -91,6 +91,9 @@ fn Relay.converse(self, edit client: smtp.Client, message: Str) -> Outcome {
   if @security is :tls { @secure(connection) }
   var step = smtp.Step.need_input, out = List<u8>()
   var awaited = client.stage(), deadline = Clock.monotonic() + reply_timeout
+
+  // A 421 that arrived with the answer before it, and that the client hasn't been given yet.
+  var farewell = List<u8>()
   loop {
     invariant is_next_step(step, client)
     invariant (step is :sent) == smtp.Client.read returned :sent
@@ -107,14 +110,26 @@ fn Relay.converse(self, edit client: smtp.Client, message: Str) -> Outcome {
           deadline = Clock.monotonic() + time_to_answer(awaited)
         }
 
-        reply = exchange(connection, edit out, deadline - Clock.monotonic())
-          else return broken_off(client, "the relay closed the connection", :passing)
+        var reply = replace(edit farewell, [])
+        if reply.is_empty() {
+          reply = exchange(connection, edit out, deadline - Clock.monotonic())
+            else return broken_off(client, "the relay closed the connection", :passing)
+        } else {
+          out.clear()  // The 421 stands for the answer to these commands.
+        }
+
+        farewell = reply.split_off(start_of_farewell(reply))
         step = read_reply(edit client, reply, edit out)
       }
+      :send_body if not farewell.is_empty() => step = :need_input
       :send_body => {
         if not client.write_data(message, edit out) { panic("the client asked for the body") }
         step = client.end_data(edit out)
       }
+      // A moment later, it would have cut off the handshake. It mustn't be read as if it came by
+      // TLS.
+      :start_tls if not farewell.is_empty() =>
+        return :unusable("the relay answered {farewell.utf8_lossy().trim()}", :passing)
       :start_tls => {
         @secure(connection)
         step = client.confirm_tls(edit out)
@@ -134,6 +149,17 @@ fn Relay.converse(self, edit client: smtp.Client, message: Str) -> Outcome {
       }
     }
   }
+}
+
+// A relay that's shutting down may send 421 at any time (RFC 5321, 3.8), but the client takes
+// whatever arrives behind a whole answer for garbage. Returns where a line after the first begins
+// with 421, or with as much of that as has arrived, or else the end of `reply`.
+fn start_of_farewell(reply: [u8]) -> Int {
+  for at in 1..reply.size {
+    if reply[at - 1] == '\n' and "421".bytes.starts_with(reply[at..].first_items(3)) { return at }
+  }
+
+  reply.size
 }
 
 // This is only here to claim what smtp doesn't say of `read`.

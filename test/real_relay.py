@@ -46,6 +46,8 @@ def converse(connection, security, inbox, fault):
         answer = "250 ok"
         if command.startswith("EHLO"):
             answer = "250-relay\r\n250-PIPELINING\r\n250-AUTH PLAIN\r\n250 STARTTLS"
+        elif command == "STARTTLS" and fault == "shut down":
+            return connection.sendall(b"220 ready\r\n421 shutting down\r\n")
         elif command == "STARTTLS":
             connection.sendall(b"220 ready\r\n")
             connection = context.wrap_socket(connection, server_side=True)
@@ -54,6 +56,8 @@ def converse(connection, security, inbox, fault):
         elif command.startswith("AUTH PLAIN"):
             may_send = base64.b64decode(command.split()[2]) == b"\0desk\0sesame"
             answer = "235 welcome" if may_send else "535 wrong"
+            if fault == "shut down":
+                return connection.sendall(f"{answer}\r\n421 shutting down\r\n".encode())
         elif command.startswith("MAIL") and not may_send:
             answer = "530 sign in first"
         elif command.startswith("RCPT"):
@@ -133,6 +137,13 @@ for security in ["plain", "starttls", "tls"]:
         GONE,
         "runtimes: trying 1 report again in 0 s (retry 2 of 5)\n",
     ], run
+
+# A 421 comes in one write with the answer to STARTTLS, or else to the sign-in.
+for security in ["starttls", "tls"]:
+    run, inbox = send(security, TRUST, ["--only", "ann@tv.example"], ["shut down"])
+    assert run.stderr == "runtimes: ann@tv.example: not sent: the relay answered 421 shutting down\n", run
+    run, inbox = send(security, TRUST, RETRY_AT_ONCE, ["shut down"])
+    assert sorted(to for to, _, _ in inbox) == ["ann@tv.example", "bob@tv.example"], run
 
 # Those whose outcome is final are named before the wait, and Ctrl-C ends it.
 process, inbox = start("plain", {}, ["--retries", "1", "--wait", "60"], ["greylist"])
