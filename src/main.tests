@@ -312,6 +312,34 @@ test "ditto marks that would hide a program stop all of the mail" with scenarios
   })
 }
 
+fn quote_warning(file: Str, first: Int, last: Int) -> Text {
+  "runtimes: {file}:{first}: warning: a quote runs on to line {last}, and may hide a row\n"
+}
+
+test "ditto marks that hide a row that's short of a cell are warned of" with scenarios {
+  log = """
+    program,producer,slot,in,out,source,note
+    News,ann@tv.example,h,10:00:00;00,11:00:00;00,x,"
+    Film,bob@tv.example,h,11:00:00;00,12:00:05;00,"
+    """
+  with_example_day(() => {
+    write_file("log", log)
+    write_file("slots", "slot,length,tolerance\nh,1:00:00,1\n")
+    checked = run_command("check log slots")
+    expect checked.exit_code == 0 and checked.stderr == quote_warning("log", 2, 3)
+    expect send() == CommandResult {
+      stdout: "ann@tv.example: sent, 0 of 1 program flagged\n",
+      stderr: quote_warning("log", 2, 3),
+    }
+
+    write_file("log", log.replace("05;00,", "05;00,x,"))
+    expect run_command("check log slots") == CommandResult {
+      exit_code: 1,
+      stderr: "runtimes: log:2: a quote runs on to a later line, and seems to hide a row\n",
+    }
+  })
+}
+
 // The example's log without its last two rows, which are for the slots 19:00 and 23:30.
 fn cut_log() -> Text { samples.log_csv.lines()[..3].join("\n") }
 
