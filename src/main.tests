@@ -340,6 +340,68 @@ test "ditto marks that hide a row that's short of a cell are warned of" with sce
   })
 }
 
+// What's typed in a row's two extra columns.
+table Notes       | cells: Str           | has_ditto: Bool {
+  plain           | "x,x"                | false
+  quoted          | "\"a\",\"b\"\"\""    | false
+  wrapped         | "x,\"a\nb\""         | false
+  both_wrapped    | "\"a\n\nb\",\"c\n\"" | false
+  ditto           | "x,\""               | true
+  ditto_first     | "\",x"               | true
+  ditto_and_short | "\""                 | true
+}
+
+// A file, and what a person would make of it. `visible` has the line of each row below the header
+// that starts outside any quote. Each row's first cell is named after its line.
+data TypedFile { text: Text = "", warnings: Text = "", visible: List<Int> = [] }
+
+fn type_file(name: Str, header: Str, cells: Str, rows: [Notes], blank_row: Str) -> TypedFile {
+  var file = TypedFile {}, first = 1
+  for index, notes in rows {
+    if file.text.count("\"") % 2 == 0 {
+      file.text.add(blank_row)
+      first = file.text.count("\n") + 1
+      if index > 0 { file.visible.push(first) }
+    }
+
+    start = if index == 0 { copy header } else { "at{file.text.count("\n") + 1}.,{cells}" }
+    file.text.add("{start},{notes.cells}\n")
+    last = file.text.count("\n")
+    if file.text.count("\"") % 2 == 0 and last > first {
+      file.warnings.add(quote_warning(name, first, last))
+    }
+  }
+
+  file
+}
+
+test "however quotes are typed, a row is only hidden with a mistake or a warning" with scenarios {
+  (line_end, blank_row) = each(("\n", ""), ("\r\n", ",\" \n\"\n"))
+  rows = [each(Notes.all), each(Notes.all), each(Notes.all), Notes.plain]
+  slots = type_file("slots", "slot,length,tolerance", "1:00:00,1", rows, blank_row)
+  logged_slot = slots.visible.first() else 0
+  cells = "ann@tv.example,at{logged_slot}.,10:00:00;00,11:00:00;00"
+  log = type_file("log", "program,producer,slot,in,out", cells, rows, blank_row)
+
+  var warnings = slots.warnings + log.warnings
+  for line in slots.visible {
+    if line != logged_slot { warnings.add(warning(line, "at{line}.")) }
+  }
+
+  with_example_day(() => {
+    write_file("log", log.text.replace("\n", line_end))
+    write_file("slots", slots.text.replace("\n", line_end))
+    checked = run_command("check log slots")
+    if checked.exit_code == 0 {
+      expect checked.stderr == warnings
+      expect log.visible.all(line => checked.stdout.contains("\nat{line}. "))
+    } else {
+      expect rows.any(notes => notes.has_ditto)
+      expect checked.exit_code == 1 and not checked.stderr.contains("warning")
+    }
+  })
+}
+
 // The example's log without its last two rows, which are for the slots 19:00 and 23:30.
 fn cut_log() -> Text { samples.log_csv.lines()[..3].join("\n") }
 
