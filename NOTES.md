@@ -33,6 +33,7 @@ None.
 12. With `--retries N`, no report is tried more than N + 1 times, or again after a 5xx answer.
 13. Every producer who was meant to be mailed gets exactly one line about their report.
 14. Without `--retries`, there's one round of sending, and no wait.
+15. Quotes never hide a row without a mistake or a warning.
 
 ## Other rules
 
@@ -55,8 +56,6 @@ None.
 - An empty cell other than a part, a slot that's in the schedule twice and a log with no programs
   are mistakes. So is a repeated heading, unless its column isn't used. Two columns headed `part`
   are a mistake even if both are empty.
-- A quoted cell may have line breaks. But if its row's cells also hold as many commas as it takes to
-  separate a row, that's a mistake, since it's how two stray quotes hide the rows between them.
 - One mistake stops all of the mail, so the operator can mend it and run again without mailing
   anyone twice.
 - The log's mistakes are listed once the schedule has none. A row shows only its first mistake, and
@@ -65,8 +64,9 @@ None.
   leftmost is named.
 - Mistakes between parts are listed, in line order, once no row has one of its own. A program shows
   only the first that applies: another producer, another total, a repeat, a missing part, an overlap.
-- Warnings are in the schedule's order, and come before any report is printed or mailed. They go by
-  the whole log, whatever `--only` says. A run that exits with 1 or 2 gives none.
+- Warnings come before any report is printed or mailed: those about the schedule's quotes, then the
+  log's quotes, then slots, each in line order. They go by the whole log, whatever `--only` says. A
+  run that exits with 1 or 2 gives none.
 - Addresses are ASCII. Two are one producer if they differ only in letter case, anywhere, in the log
   or in `--only`. Any other difference, such as a dot or a `+tag`, makes two producers.
 - A producer is addressed and named as their first row spells it. There and in `--from`, the domain

@@ -83,6 +83,16 @@ may really have been dropped, so that changes no report, no mail and no exit cod
 
     runtimes: schedule.csv:3: warning: no program is logged for slot "18:30"
 
+A quoted cell may have line breaks, but two stray quotes, such as ditto marks, look the same and
+hide the rows between them. So each row that runs over more than one line is warned of in the same
+way, with its first and last lines. That includes a header, but no blank row.
+
+    runtimes: log.csv:2: warning: a quote runs on to line 3, and may hide a row
+
+Such a row is refused instead, even if it's good, when its cells hold as many commas as it takes to
+separate a row: one fewer than the file has columns. In a log of six columns, that's five commas in
+all of its cells together. Take out the line breaks, or some of the commas.
+
 NOTES.md has the smaller rules.
 
 ## Programs in parts

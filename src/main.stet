@@ -9,7 +9,7 @@ import ./program_log
 import ./relay { Login, Relay, Security }
 import ./report { Report }
 import ./schedule { Schedule }
-import ./sheet
+import ./sheet { WrappedRow }
 
 // Checks each program's real length against its slot, and mails each producer a report.
 type Command =
@@ -65,8 +65,8 @@ claim before Relay.deliver(_, _, to, _) { mailing.has_only_met_passing_faults(to
 
 // Nobody is mailed from a log with a row that's more than 12 hours over its slot.
 claim before Relay.deliver(_, _, _, _) {
-  every program_log.parse(_, _) returned programs {
-    every program in programs { program.is_believable() }
+  every program_log.parse(_, _) returned log {
+    every program in log.programs { program.is_believable() }
   }
 }
 
@@ -85,7 +85,7 @@ claim before Relay.deliver(_, _, to, message) {
 }
 
 claim before mailing.write_message(_, own) {
-  any program_log.parse(_, _) returned programs { own.is_whole(programs) }
+  any program_log.parse(_, _) returned log { own.is_whole(log.programs) }
 }
 
 // Before a report is printed or mailed, each slot is named by the log or warned of, and never both.
@@ -95,9 +95,9 @@ claim before warn_of_slot(_, _) { not print_reports called and not Relay.deliver
 
 spec fn is_every_slot_accounted_for() -> Bool {
   any Schedule.parse(_) returned slots {
-    any program_log.parse(_, _) returned programs {
+    any program_log.parse(_, _) returned log {
       every listed in slots.entries.values() {
-        program_log.names_slot(programs, listed) != warn_of_slot(entry: listed) called
+        program_log.names_slot(log.programs, listed) != warn_of_slot(entry: listed) called
       }
     }
   }
@@ -114,21 +114,39 @@ fn stop_for(file: cli.File, mistakes: sheet.Mistakes) -> Stop {
   Stop { exit_code: exit_mistakes, messages }
 }
 
-data Day { reports: List<Report>, unlogged_slots: List<schedule.Entry> }
+data Day {
+  reports: List<Report>,
+  wrapped_in_schedule: List<WrappedRow>,
+  wrapped_in_log: List<WrappedRow>,
+  unlogged_slots: List<schedule.Entry>,
+}
 
 fn read_day(log_file: cli.File, schedule_file: cli.File) -> Day {
   log_text = read_text(log_file)
   schedule_text = read_text(schedule_file)
   slots = Schedule.parse(schedule_text) catch e { fail stop_for(schedule_file, e) }
-  programs = program_log.parse(log_text, slots) catch e { fail stop_for(log_file, e) }
-  if programs.is_empty() {
+  log = program_log.parse(log_text, slots) catch e { fail stop_for(log_file, e) }
+  if log.programs.is_empty() {
     fail Stop { exit_code: exit_mistakes, messages: ["{log_file.text()}: there are no programs"] }
   }
 
   Day {
-    reports: report.by_producer(programs),
-    unlogged_slots: program_log.unlogged_slots(programs, slots),
+    reports: report.by_producer(log.programs),
+    wrapped_in_schedule: slots.wrapped_rows,
+    wrapped_in_log: log.wrapped_rows,
+    unlogged_slots: program_log.unlogged_slots(log.programs, slots),
   }
+}
+
+fn warn(log_file: cli.File, schedule_file: cli.File, day: Day) {
+  for row in day.wrapped_in_schedule { warn_of_quote(schedule_file, row) }
+  for row in day.wrapped_in_log { warn_of_quote(log_file, row) }
+  warn_of_unlogged(schedule_file, day.unlogged_slots)
+}
+
+fn warn_of_quote(file: cli.File, row: WrappedRow) {
+  place = "{file.text()}:{row.first_line}"
+  complain("{place}: warning: a quote runs on to line {row.last_line}, and may hide a row")
 }
 
 // A program may really have been dropped, so this doesn't stop the run.
@@ -215,7 +233,7 @@ fn run(command: Command) -> u8 {
   }
 
   // A run that stops, with 1 or 2, gives no warnings.
-  claim if fails { warn_of_slot never called }
+  claim if fails { warn_of_slot never called and warn_of_quote never called }
 
   // `send` prints nothing but the lines for reports that the relay accepted.
   claim before Console.print(line) {
@@ -225,8 +243,8 @@ fn run(command: Command) -> u8 {
 
   // If `send` exits with 0, the relay accepted a report for everyone who was meant to get one.
   claim if succeeds and result == 0 and command is :send(_, _, options) {
-    any program_log.parse(_, _) returned programs {
-      every program in programs {
+    any program_log.parse(_, _) returned log {
+      every program in log.programs {
         if is_chosen(program.producer, options.only) {
           any Relay.deliver(_, _, to, _) returned :sent { to.is_same_person(program.producer) }
         }
@@ -237,7 +255,7 @@ fn run(command: Command) -> u8 {
   match command {
     :check(log_file, schedule_file) => {
       day = read_day(log_file, schedule_file)
-      warn_of_unlogged(schedule_file, day.unlogged_slots)
+      warn(log_file, schedule_file, day)
       print_reports(day.reports)
       0
     }
@@ -247,7 +265,7 @@ fn run(command: Command) -> u8 {
       login = read_login(options.user)
       via = Relay { peer: options.relay, security: options.security, login }
       patience = Patience { retries: options.retries, wait: Duration.from_seconds(options.wait) }
-      warn_of_unlogged(schedule_file, day.unlogged_slots)
+      warn(log_file, schedule_file, day)
 
       // A signal cancels the sending, which then says what became of each report before it ends.
       (exit_code, received) = sockets.until_signal(

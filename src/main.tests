@@ -463,16 +463,18 @@ test "every slot is either named by the log or warned of at its line, and never 
   }
 
   needed = logged.map(slot => Booking { slot, has_blank_row_above: false, has_wrapped_note: false })
-  var slots = "slot,length,tolerance,note\n", listed = Set<Int>(), warnings = ""
+  var slots = "slot,length,tolerance,note\n"
+  var listed = Set<Int>()
+  var warnings = ""
+  var quote_warnings = ""
   for booking in bookings + needed {
     if listed.has(booking.slot) { continue }
     listed.add(booking.slot)
     if booking.has_blank_row_above { slots.add(",,,\n") }
     name = slot_names[booking.slot]
-    if not logged.has(booking.slot) {
-      line = slots.count("\n") + 1
-      warnings.add(warning(line, name))
-    }
+    line = slots.count("\n") + 1
+    if not logged.has(booking.slot) { warnings.add(warning(line, name)) }
+    if booking.has_wrapped_note { quote_warnings.add(quote_warning("slots", line, line + 1)) }
 
     slots.add("\"{name}\",1:00:00,1,{if booking.has_wrapped_note { "\"a\nb\"" } else { "" }}\n")
   }
@@ -481,7 +483,7 @@ test "every slot is either named by the log or warned of at its line, and never 
     write_file("log", log)
     write_file("slots", slots)
     for outcome in [run_command("check log slots"), send(), send("--only ann@tv.example")] {
-      expect outcome.exit_code == 0 and outcome.stderr == warnings
+      expect outcome.exit_code == 0 and outcome.stderr == quote_warnings + warnings
     }
   })
 }
@@ -497,6 +499,31 @@ test "a run that exits with 1 or 2 gives no warnings" with scenarios {
     write_file("log", log)
     outcome = send(more)
     expect outcome.exit_code == exit_code and outcome.stderr == "runtimes: {message}\n"
+  })
+}
+
+test "quotes are warned of before the mail, but not in a run that exits with 1 or 2"
+    with scenarios {
+  log = "program,producer,slot,in,out,\"Desk\nnote\"\nNews,ann@tv.example,h,10:00:00;00,11:00:00;00,live\n"
+  slots = "slot,length,tolerance,\"Desk\nnote\"\nh,1:00:00,1,\"News\nthen sport\nthen weather\"\n"
+  warnings =
+    quote_warning("slots", 1, 2) + quote_warning("slots", 3, 5) + quote_warning("log", 1, 2)
+  with_example_day(() => {
+    write_file("log", log)
+    write_file("slots", slots)
+    set_peer("smtp", :down)
+    expect send() == CommandResult {
+      exit_code: 3,
+      stderr: warnings + "runtimes: ann@tv.example: not sent: connection refused\n",
+    }
+
+    expect send("--only cy@tv.example") == CommandResult {
+      exit_code: 2,
+      stderr: "runtimes: --only cy@tv.example isn't a producer in the log\n",
+    }
+
+    write_file("log", log.replace("News", ""))
+    expect send() == CommandResult { exit_code: 1, stderr: "runtimes: log:3: program is empty\n" }
   })
 }
 

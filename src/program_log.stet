@@ -3,35 +3,41 @@ import ./address { Address }
 import ./airing { Airing, Part, Span }
 import ./program { Program, are_all_complete, are_programs_of, assemble }
 import ./schedule { Schedule }
-import ./sheet { Row, Sheet }
+import ./sheet { Row, Sheet, WrappedRow }
 import ./timecode { Label }
 import ./timing
 
-pub fn parse(text: Str, slots: Schedule) -> List<Program> {
+pub data ProgramLog { programs: List<Program>, wrapped_rows: List<WrappedRow> }
+
+// The log before its parts are put together.
+data Rows { airings: List<Airing>, wrapped_rows: List<WrappedRow> }
+
+pub fn parse(text: Str, slots: Schedule) -> ProgramLog {
   claim succeeds == has_only_complete_programs(text, slots)
   claim if succeeds {
-    parse_airings(text, slots) returns rows and are_programs_of(result, rows)
+    parse_airings(text, slots) returns rows and are_programs_of(result.programs, rows.airings)
   }
 
   claim if succeeds {
-    every program in result { program.is_believable() }
+    every program in result.programs { program.is_believable() }
   }
 
-  assemble(parse_airings(text, slots))
+  Rows { airings, wrapped_rows } = parse_airings(text, slots)
+  ProgramLog { programs: assemble(airings), wrapped_rows }
 }
 
 pub spec fn has_only_complete_programs(text: Str, slots: Schedule) -> Bool {
-  parse_airings(text, slots) returns rows and are_all_complete(rows)
+  parse_airings(text, slots) returns rows and are_all_complete(rows.airings)
 }
 
-fn parse_airings(text: Str, slots: Schedule) -> List<Airing> {
+fn parse_airings(text: Str, slots: Schedule) -> Rows {
   // Each row becomes one airing, in the same order.
   claim if succeeds {
-    result.size == sheet.row_count(text) and are_first_rows(result, text, slots)
+    result.airings.size == sheet.row_count(text) and are_first_rows(result.airings, text, slots)
   }
 
   claim if succeeds {
-    every aired in result { aired.span.is_believable(aired.slot) }
+    every aired in result.airings { aired.span.is_believable(aired.slot) }
   }
 
   var log =
@@ -47,7 +53,7 @@ fn parse_airings(text: Str, slots: Schedule) -> List<Airing> {
     airings.push(parse_airing(log.row(), log.line(), slots)) catch e { log.reject(e) }
   }
 
-  airings
+  Rows { airings, wrapped_rows: log.wrapped_rows }
 }
 
 // The slots that none of the programs is in, in the schedule's order.

@@ -5,7 +5,7 @@ fn two_slots() -> Schedule {
 }
 
 fn parse_rows(rows: Str) -> List<Program> {
-  parse("program,producer,slot,in,out\n{rows}", two_slots())
+  parse("program,producer,slot,in,out\n{rows}", two_slots()).programs
 }
 
 test "each program is checked against its own slot" {
@@ -78,7 +78,8 @@ test "each row becomes one program, whatever the order of the columns" (
     text.add("\n" + order.map(index => "\"{cells[index]}\"").join(","))
   }
 
-  expect parse(text, two_slots()).map(cells_of) == entries.filter_map(entry => entry?.cells())
+  expect parse(text, two_slots()).programs.map(cells_of)
+    == entries.filter_map(entry => entry?.cells())
 }
 
 test "a repeat showing is a program of its own, even if its whole row is the same" {
@@ -114,7 +115,7 @@ test "a part is checked after the out point, and before the row's length" {
 test "the part column's heading and cells may have space around them, and a cell may be empty" {
   (cell, part) = each(("", ""), (" ", ""), ("\u{200b}", ""), (" 2 of 3\u{a0}", "2 of 3"))
   log = "program,producer,slot,in,out, Part\nA,ann@tv.example,hour,10:00:00;00,11:00:00;00,{cell}"
-  expect parse_airings(log, two_slots()).map(aired => aired.part?.text() else "") == [part]
+  expect parse_airings(log, two_slots()).airings.map(aired => aired.part?.text() else "") == [part]
 }
 
 test "two part columns are a mistake, as two of any other column that's used are" {

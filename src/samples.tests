@@ -12,9 +12,9 @@ pub const schedule_in_parts_csv: Str = embed "../example/schedule_in_parts.csv"
 
 // Returns the reports for ann, bob and cy.
 pub fn reports() -> List<Report> {
-  programs = program_log.parse(log_csv, Schedule.parse(schedule_csv)) catch _ {
+  log = program_log.parse(log_csv, Schedule.parse(schedule_csv)) catch _ {
     panic("the example has no mistakes")
   }
 
-  report.by_producer(programs)
+  report.by_producer(log.programs)
 }

@@ -1,12 +1,15 @@
 // The slot schedule: a CSV file with the columns slot, length and tolerance.
-import ./sheet { Row, Sheet }
+import ./sheet { Row, Sheet, WrappedRow }
 import ./timing { Slot }
 
 // A slot, and the line of the file that it's on.
 pub data Entry { slot: Slot, line: Int }
 
 // The entries are in the file's order.
-pub type Schedule { pub readonly entries: Map<Text, Entry> }
+pub type Schedule {
+  pub readonly entries: Map<Text, Entry>,
+  pub readonly wrapped_rows: List<WrappedRow>,
+}
   claim every name, entry in @entries { entry.slot.name == name }
 
 pub fn Schedule.parse(text: Str) -> Schedule {
@@ -32,7 +35,7 @@ pub fn Schedule.parse(text: Str) -> Schedule {
     }
   }
 
-  Schedule { entries }
+  Schedule { entries, wrapped_rows: file.wrapped_rows }
 }
 
 // The slots are those of the file's first rows, each under its own name.

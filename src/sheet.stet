@@ -8,6 +8,10 @@ pub data Mistakes { all: List<Mistake> }
 // Why one row can't be used.
 pub data BadRow { message: Text }
 
+// A row with a line break inside quotes. It may be one row, or several that stray quotes have
+// joined.
+pub data WrappedRow { first_line: Int, last_line: Int }
+
 // `names` has the name of each cell's column.
 pub type Row { names: [Text], cells: [Text] }
 
@@ -55,11 +59,13 @@ fn Row.trimmed(self, column: Str) -> Str {
   unicode.trim(@cells[index])
 }
 
-// A file that's being read. `rows_read` doesn't count the header or blank rows.
+// A file that's being read. `rows_read` doesn't count the header or blank rows. `wrapped_rows` may
+// have the header, but no blank row.
 pub type Sheet {
   pub readonly text: Str,
   pub readonly rows_read: Int = 0,
   pub readonly mistakes: List<Mistake> = [],
+  pub readonly wrapped_rows: List<WrappedRow> = [],
   reader: csv.Reader,
   names: List<Text>,
 }
@@ -80,7 +86,9 @@ pub fn Sheet.open(text: Str, columns: [Str], optional_columns: [Str] = []) -> Sh
     fail Mistakes { all: [broken_csv(e)] }
   }
 
-  Sheet { text, reader, names }
+  var file = Sheet { text, reader, names }
+  file.note_if_wrapped()
+  file
 }
 
 // Moves to the next row that isn't blank. If there's none, it fails if any row was rejected.
@@ -106,6 +114,7 @@ pub fn Sheet.next(edit self) -> Bool {
 
   if may_hide_a_row(@reader.row) { fail @stop_at(runaway_quote(@reader.line)) }
 
+  @note_if_wrapped()
   @rows_read += 1
   true
 }
@@ -120,6 +129,13 @@ pub fn Sheet.reject(edit self, bad: BadRow) {
   @mistakes.push(Mistake { line: @reader.line, message: bad.message })
 }
 
+fn Sheet.note_if_wrapped(edit self) {
+  breaks = @reader.row.sum(cell => cell.count("\n"))
+  if breaks > 0 {
+    @wrapped_rows.push(WrappedRow { first_line: @reader.line, last_line: @reader.line + breaks })
+  }
+}
+
 fn Sheet.stop_at(self, mistake: Mistake) -> Mistakes { Mistakes { all: @mistakes + [mistake] } }
 
 fn broken_csv(failure: csv.ParseError) -> Mistake {
@@ -128,7 +144,8 @@ fn broken_csv(failure: csv.ParseError) -> Mistake {
 
 // Two stray quotes, such as ditto marks, are valid CSV: they make one cell of all that's between
 // them. Where that has joined two rows into one, its cells hold a row's worth of commas, which a
-// cell that's only wrapped seldom does.
+// cell that's only wrapped seldom does. A hidden row that's short of a cell gets past this, so
+// every other wrapped row is noted for a warning.
 fn may_hide_a_row(cells: [Text]) -> Bool {
   cells.any(cell => cell.has('\n')) and cells.sum(cell => cell.count(",")) >= cells.size - 1
 }
