@@ -88,7 +88,7 @@ def serve(listener, security, inbox, faults):
 
 
 # `faults` says what goes wrong with each of the first connections.
-def start(security, environment, options=(), faults=()):
+def start(security, environment, options=(), faults=(), stdout=subprocess.PIPE):
     listener, inbox = socket.create_server(("127.0.0.1", 0)), []
     threading.Thread(target=serve, args=(listener, security, inbox, iter(faults)), daemon=True).start()
     command = [os.environ["PROGRAM"], "send", "log.csv", "schedule.csv", "--from", "desk@tv.example"]
@@ -96,12 +96,12 @@ def start(security, environment, options=(), faults=()):
     if security != "plain":
         command += ["--user", "desk"]
         environment = environment | {"SMTP_PASSWORD": "sesame"}
-    pipes = {"stdout": subprocess.PIPE, "stderr": subprocess.PIPE}
+    pipes = {"stdout": stdout, "stderr": subprocess.PIPE}
     return subprocess.Popen(command, env=os.environ | environment, text=True, **pipes), inbox
 
 
-def send(*arguments):
-    process, inbox = start(*arguments)
+def send(*arguments, **more):
+    process, inbox = start(*arguments, **more)
     output = process.communicate(timeout=60)
     return subprocess.CompletedProcess(process.args, process.returncode, *output), inbox
 
@@ -159,3 +159,13 @@ assert process.stdout.read() == "" and len(inbox) == 1
 for security in ["starttls", "tls"]:
     run, inbox = send(security, {}, RETRY_AT_ONCE)
     assert run.returncode == 3 and "trying" not in run.stderr and not inbox, run
+
+# A "sent" line that can't be written goes to standard error. That changes no mail and no exit code.
+ANN_SENT = "runtimes: ann@tv.example: sent, 0 of 1 program flagged\n"
+BOB_SENT = "runtimes: bob@tv.example: sent, 1 of 1 program flagged\n"
+NOT_GONE = ["--only", "ann@tv.example", "--only", "bob@tv.example"]
+for options, exit_code, lines in [([], 3, [ANN_SENT, GONE, BOB_SENT]), (NOT_GONE, 101, [ANN_SENT, BOB_SENT])]:
+    with open("/dev/full", "w") as full_disk:
+        run, inbox = send("plain", {}, options, stdout=full_disk)
+    assert run.returncode == exit_code and len(inbox) == 2, run
+    assert [line for line in run.stderr.splitlines(True) if line.startswith("runtimes: ")] == lines, run
