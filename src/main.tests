@@ -7,7 +7,7 @@ import fake_net
 import system { FakeLog, FakeStdout }
 import unix
 import ./samples
-import ./scripted_relay { ScriptedRelay, Treatment, local_relay }
+import ./scripted_relay { Quirk, ScriptedRelay, Treatment, local_relay }
 
 fn with_example_day(scene: fn()) {
   _ = mail_relay_address("smtp")
@@ -583,6 +583,56 @@ test "however the relay treats each producer, the operator is told just that"
   expect Log.lines.size == complaints.size
   for index, line in Log.lines { expect line.starts_with(complaints[index]) }
   expect exit_code == if complaints.is_empty() { 0 } else { 3 }
+}
+
+// Standard output on a disk with room for so many bytes. As in the runtime, only a flush tells
+// of a print that was lost.
+shared type FillingDisk { room: Int, written: List<u8> = [], offered: Int = 0 }
+
+FillingDisk is Console, Stdout {
+  fn print(edit self, line: Str) { @write("{line}\n") }
+  fn line(edit self, line: LogLine) { @write("{line}\n") }
+
+  fn write(edit self, data: [u8]) {
+    @written.extend(data.first_items(@room - @written.size))
+    @offered += data.size
+  }
+
+  fn flush(self) -> Stdout.flush {
+    if @offered > @room { :failed(:full) } else { :done }
+  }
+
+  fn write_unbuffered(edit self, data: [u8], _more_ms: Int) -> Stdout.write_unbuffered {
+    @write(data)
+    if @offered > @room { :failed(:full) } else { :done }
+  }
+}
+
+test "wherever the disk fills up, each producer gets one whole line, and the mail is the same"
+    with fake_net, Log = FakeLog.new(), Stdout, Console = FillingDisk { room: each(0..140) } {
+  bobs_answer = each("250 ok", "550 no", "450 later")
+  var server = ScriptedRelay {
+    quirks: [Quirk { at: "RCPT TO:<bob@", reaction: :answer(bobs_answer), connection: 2 }],
+  }
+
+  from = Address.read("desk@tv.example") else panic("that's an address")
+  patience = Patience { retries: 1, wait: 0s }
+  _ = server.serve(() => send_reports(local_relay(), from, samples.reports(), patience))
+  is_refused = bobs_answer == "550 no"
+  expect server.received.size == if is_refused { 2 } else { 3 }
+
+  // What follows the last line break was cut off.
+  var lines = Stdout.written.utf8_lossy().split('\n').map(line => copy line)
+  _ = lines.pop()
+  for line in Log.lines {
+    if not line.contains("trying") { lines.push(line.strip_prefix("runtimes: ") else "") }
+  }
+
+  expect lines.sorted() == [
+    "ann@tv.example: sent, 1 of 2 programs flagged",
+    "bob@tv.example: {if is_refused { "not sent: the relay answered 550 no" } else { "sent, 1 of 1 program flagged" }}",
+    "cy@tv.example: sent, 0 of 1 program flagged",
+  ]
 }
 
 test "a run that's still going has already said who was mailed" with scenarios {
