@@ -31,7 +31,8 @@ None.
     one exception is that, with no `part` column, a valid `N of M` under a heading that begins with
     `part` is a mistake.
 12. With `--retries N`, no report is tried more than N + 1 times, or again after a 5xx answer.
-13. Every producer who was meant to be mailed gets exactly one line about their report.
+13. Every producer who was meant to be mailed gets exactly one line about their report. While
+    standard error can be written, a full disk loses none of them.
 14. Without `--retries`, there's one round of sending, and no wait.
 15. Quotes never hide a row without a mistake or a warning.
 
@@ -90,6 +91,8 @@ None.
   a hang-up follows it. A 5xx to EHLO is final unless the relay goes on to answer HELO.
 - A producer's line comes as soon as their outcome is final, so with retries the lines may be out of
   the log's order.
+- Once a "sent" line can't be written, to a full disk or a closed pipe, it and all later ones go to
+  standard error. The start of it may be left on standard output.
 - The relay has a minute to answer a command, and ten to confirm a message, even if its answer comes
   in pieces. It has five seconds to say goodbye. A message that it neither accepts nor refuses is
   reported as "may or may not have been sent".

@@ -31,6 +31,8 @@ To mail them, name your relay and the desk's address. This is for an unencrypted
 
 It prints a line for each producer, saying whether their report was sent, even if you stop it with
 Ctrl-C. It doesn't remember earlier runs, so use `--only` to send again to those who were missed.
+A "sent" line that can't be written, as on a full disk, goes to standard error instead, after
+`runtimes: `. A full disk doesn't stop the mail, and the exit code is then 101 in place of 0.
 
 If you move the program, keep the TLS helper that's built beside it in the same folder.
 
@@ -196,7 +198,7 @@ Of the mail:
   report that deserves another try gets one, and the length of the waits, are only tested.
 - Each producer who was meant to be mailed is picked for exactly one line, even if the sending is
   interrupted. That a line on standard error gives their true outcome, "not sent" or "may or may not
-  have been sent", is only tested.
+  have been sent", is only tested. So is moving a "sent" line there when it can't be written.
 - `send` only names a producer on standard output once the relay has accepted their report, and only
   exits with 0 if it accepted one for everyone who was meant to get one.
 - The password is only given after a TLS handshake has succeeded, and so is a message, unless the

@@ -1,5 +1,5 @@
 import fake_net
-import system
+import system { FakeStdout }
 import ./samples
 import ./scripted_relay { Quirk, Reaction, ScriptedRelay, Treatment, local_relay }
 
@@ -13,7 +13,7 @@ Screen is Console, Log {
   fn is_enabled(self, _level: system.LogLevel) -> Bool { true }
 }
 
-with fake_net, Console, Log = Screen {}
+with fake_net, Console, Log = Screen {}, Stdout = FakeStdout.new()
 
 fn send_example_day(retries: Retries = 0) -> List<Outcome> {
   sender = Address.read("desk@tv.example") else panic("that's an address")

@@ -169,3 +169,11 @@ for options, exit_code, lines in [([], 3, [ANN_SENT, GONE, BOB_SENT]), (NOT_GONE
         run, inbox = send("plain", {}, options, stdout=full_disk)
     assert run.returncode == exit_code and len(inbox) == 2, run
     assert [line for line in run.stderr.splitlines(True) if line.startswith("runtimes: ")] == lines, run
+
+# A closed pipe still stops the sending, and ends the run by its signal even after the last report.
+for options, rest in [(NOT_GONE, ["runtimes: bob@tv.example: not sent: the run was interrupted\n"]), (NOT_GONE[:2], [])]:
+    reader, writer = os.pipe()
+    os.close(reader)
+    run, inbox = send("plain", {}, options, stdout=writer)
+    assert run.returncode == -signal.SIGPIPE and len(inbox) == 1, run
+    assert run.stderr.splitlines(True) == [ANN_SENT, *rest], run
