@@ -219,6 +219,18 @@ test "a 421 that arrives with the answer before it loses nobody's report" {
   expect server.received.map(message => message.to).sorted() == producers
 }
 
+test "a long report that's cut off by a 421 is tried again" {
+  var own = samples.reports()[0]
+  own.programs = List.filled(1000, own.programs[0])
+  var server = ScriptedRelay {
+    quirks: [Quirk { at: "DATA", reaction: :cut_off(500, "421 bye\r\n", :close), connection: 1 }],
+  }
+
+  patience = Patience { retries: 2, wait: 0s }
+  expect server.serve(() => send_all(local_relay(), own.producer, [own], patience)) == [:sent]
+  expect server.received.map(message => message.connection) == [2]
+}
+
 test "a waiting report outlasts a final fault that stops its round" {
   var server = relay_with([:defers_address, :turns_away, :defers_message, :refuses_address])
   expect server.serve(() => send_with_retries(5)) == [

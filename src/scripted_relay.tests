@@ -9,6 +9,8 @@ pub type Reaction =
   | delay(Duration)  // Gives the usual answer, that much later.
   | trickle(Duration)  // The same, but the answer has two lines, and the first comes halfway.
   | shut_down(now: Text, later: Text)  // Writes these 50 ms apart, hears no more, and hangs up.
+  // Gives the usual answer, reads only so many more bytes, writes `words`, and ends 0.2 s later.
+  | cut_off(bytes: Int, words: Text, ending: test_peers.Action)
   | hang_up
   | reset
   | stall
@@ -17,7 +19,9 @@ pub type Reaction =
 // With a `connection`, counted from 1, it only applies to that one.
 pub data Quirk { at: Text, reaction: Reaction, connection: Int? = none }
 
-fn Quirk.is_only_slow(self) -> Bool { @reaction is :delay(_) | :trickle(_) }
+fn Quirk.gives_usual_answer(self) -> Bool {
+  @reaction is :delay(_) | :trickle(_) | :cut_off(_, _, _)
+}
 
 // What the relay does about one producer.
 pub type Treatment =
@@ -95,7 +99,9 @@ fn ScriptedRelay.hear(edit self, event: PeerEvent, edit bytes: List<u8>) -> List
   command = line.utf8_lossy()
   @commands.push(command)
   if command.strip_prefix("RCPT TO:<") is some(rest) { @recipient = rest.trim_suffix(">") }
-  if command == "DATA" { @is_in_message = @quirk_at("DATA")?.is_only_slow() else true }
+  if command == "DATA" {
+    @is_in_message = @quirk_at("DATA")?.gives_usual_answer() else true
+  }
 
   @react(command, usual_answer(command.cut(' ').0))
 }
@@ -127,6 +133,12 @@ fn ScriptedRelay.react(edit self, at: Str, usual: Str) -> List<Step> {
       @is_shutting_down = true
       [test_peers.send(0, now), test_peers.send(50, later), Step { action: :close }]
     }
+    :cut_off(bytes, words, ending) => [
+      Step { action: :limit_reads(bytes, 24h.ms()) },
+      test_peers.send(0, "{usual}\r\n"),
+      test_peers.send(50, words),
+      Step { after_ms: 200, action: ending },
+    ]
     :hang_up => [Step { action: :close }]
     :reset => [Step { after_ms: 10, action: :reset }]  // At once, it would lose earlier answers.
     :stall => []
