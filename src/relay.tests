@@ -1,4 +1,5 @@
 import fake_net
+import test_peers
 import ./scripted_relay { Quirk, Reaction, ScriptedRelay, local_relay }
 
 with fake_net
@@ -377,4 +378,63 @@ test "at any step, a 421 counts the same however much of it arrives with the ans
 test "any other answer that comes before it's asked for isn't believed" {
   turn = each(Turn.greeting, Turn.hello, Turn.ready_for_tls, Turn.signed_in, Turn.go_ahead)
   expect turn.outcome(false, each("250 ok\r\n", "250 ok\r\n421 bye\r\n"), "").meaning() == :give_up
+}
+
+// What the relay says before it stops reading a message, and the refusal that's in it.
+table LastWords       | text: Str                    | refusal: Outcome? {
+  nothing             | ""                           | none
+  closing             | "421 bye\r\n"                | :not_sent("the relay answered 421 bye", :passing)
+  no_room             | "452 no room\r\n"            | :not_sent("the relay answered 452 no room", :passing)
+  too_big             | "552 too big\r\n"            | :not_sent("the relay answered 552 too big", :final)
+  too_big_and_closing | "552 too big\r\n421 bye\r\n" | :not_sent("the relay answered 552 too big", :final)
+  half_a_code         | "55"                         | none
+  garbage             | "what?\r\n"                  | none
+}
+
+fn message_of_size(size: Int) -> Text {
+  "{"x".repeat(98)}\r\n".repeat((size - 2) / 100) + "x".repeat((size - 2) % 100) + "\r\n"
+}
+
+fn outcome_of_cut_off(size: Int, words: Str, ending: test_peers.Action) -> Outcome {
+  ann = Address.read("ann@tv.example") else panic("that's an address")
+  var server = ScriptedRelay {
+    quirks: [Quirk { at: "DATA", reaction: :cut_off(500, words, ending) }],
+  }
+
+  server.serve(() => local_relay().deliver(ann, ann, message_of_size(size)))
+}
+
+// With `:wake`, the relay neither reads nor hangs up.
+fn each_ending() -> test_peers.Action { each(:close, :reset, :wake) }
+
+test "however a message is cut off, it's only in doubt if its end may have been written" {
+  words = each(LastWords.all)
+  ending = each_ending()
+
+  // The relay reads 500 bytes, and the connection holds the rest. A message's end is three more.
+  room = 500 + 65_536
+  size = each(1000, room - 3, room - 2, room, room + 1, 300_000)
+  outcome = outcome_of_cut_off(size, words.text, ending)
+
+  // Over TLS, bytes whose write timed out may still arrive.
+  is_in_doubt = size + 3 <= room or (size <= room and ending is :wake)
+  if words.refusal is some(refusal) {
+    expect outcome == refusal
+  } else if is_in_doubt {
+    expect outcome is :unconfirmed(_)
+  } else {
+    expect outcome is :not_sent(_, :passing)
+  }
+}
+
+test "a message whose end was never written isn't sent, even if the relay says so" {
+  expect outcome_of_cut_off(300_000, "250 queued\r\n", each_ending()) is :not_sent(_, :passing)
+}
+
+test "a run that's interrupted partway through a message hasn't sent it" {
+  ann = Address.read("ann@tv.example") else panic("that's an address")
+  var server = ScriptedRelay { quirks: [Quirk { at: "DATA", reaction: :cut_off(500, "", :wake) }] }
+  message = message_of_size(300_000)
+  expect server.serve(() => tasks.limit_waits(10s, () => local_relay().deliver(ann, ann, message)))
+    == :not_sent("the run was interrupted", :final)
 }
