@@ -85,6 +85,10 @@ None.
   as an answer that isn't SMTP, or a relay that wants a client certificate.
 - A TLS handshake that the relay cuts off is tried again. So is one that it rejects or doesn't
   understand, which looks the same, so `--security tls` on the wrong port uses up the retries.
+- A report whose end was never written is "not sent". If the relay's refusal can be read within five
+  seconds, its first line is the reason, and it decides on a retry. Otherwise it's a broken
+  connection. But if it's the write of the end itself that times out or is interrupted, the end may
+  still arrive, so by rule 7 that report counts as one that the relay has.
 - At any step, a 421 that arrives with the answer before it counts as it would a moment later.
 - Of commands that are sent together, the first that's refused decides that. So a 450 for the
   producer is tried again though "554 no recipients" follows it, and a 550 is final though a 421 or

@@ -54,7 +54,8 @@ fault left untried. After a round, `send` says this on standard error, waits, an
 
 Other failures, such as a 5xx answer or a bad certificate, are final. So is a report that "may or
 may not have been sent", because the connection broke or timed out once the relay had all of it.
-Trying that again could mail its producer twice.
+Trying that again could mail its producer twice. One that's cut off before its end is written is
+"not sent", and goes by the relay's refusal if that can still be read, or else as a broken connection.
 
 A producer's one line comes as soon as their outcome is final, and gives their last round's reason.
 The exit code is 0 if every report was accepted in some round. Ctrl-C during a wait stops the run at

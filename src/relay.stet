@@ -1,4 +1,5 @@
 // Hands one message to the mail relay, over a connection of its own, and says what became of it.
+import error
 import net
 import settings
 import smtp
@@ -8,6 +9,7 @@ import ./address { Address }
 
 const reply_timeout = 1m
 const quit_timeout = 5s
+const refusal_timeout = 5s
 
 // By now the relay has the message, so giving up early risks a second copy (RFC 5321, 4.5.3.2.6).
 const confirmation_timeout = 10m
@@ -43,7 +45,7 @@ pub fn Relay.deliver(self, sender: Address, recipient: Address, message: Str) ->
 
   // The operator sends again to whoever is called "not sent", so they mustn't have the message.
   claim if result is :not_sent(_, _) | :unusable(_, _) {
-    not smtp.Client.end_data called or smtp.Client.read returned :failed(:refused)
+    not has_given_end() or smtp.Client.read returned :failed(:refused)
   }
 
   // A password never goes out unencrypted, and nor does a message unless that was asked for.
@@ -81,7 +83,7 @@ fn Relay.converse(self, edit client: smtp.Client, message: Str) -> Outcome {
 
   // Once the relay has the message, only an error code shows that it won't deliver it.
   claim if succeeds and result is :not_sent(_, _) | :unusable(_, _) {
-    not smtp.Client.end_data called or client.code >= 400
+    not has_given_end() or client.code >= 400
   }
 
   connection = net.connect(@peer.host, @peer.port) catch e {
@@ -100,7 +102,10 @@ fn Relay.converse(self, edit client: smtp.Client, message: Str) -> Outcome {
     invariant if step is :failed(:refused) { smtp.Client.read returned :failed(:refused) }
     invariant Tls.connect returned :secured or @is_safe_without_tls(client)
     invariant smtp.Client.end_data.calls.size <= 1
-    invariant not smtp.Client.end_data called or is_past_the_message(step, client)
+    invariant not smtp.Client.end_data called
+      or is_past_the_message(step, client)
+      or step is :failed(:refused)
+    invariant not has_given_end() or is_past_the_message(step, client)
 
     match step {
       :need_input => {
@@ -122,10 +127,7 @@ fn Relay.converse(self, edit client: smtp.Client, message: Str) -> Outcome {
         step = read_reply(edit client, reply, edit out)
       }
       :send_body if not farewell.is_empty() => step = :need_input
-      :send_body => {
-        if not client.write_data(message, edit out) { panic("the client asked for the body") }
-        step = client.end_data(edit out)
-      }
+      :send_body => step = send_body(connection, edit client, message)
       // A moment later, it would have cut off the handshake. It mustn't be read as if it came by
       // TLS.
       :start_tls if not farewell.is_empty() =>
@@ -149,6 +151,51 @@ fn Relay.converse(self, edit client: smtp.Client, message: Str) -> Outcome {
       }
     }
   }
+}
+
+// The end is written by itself, because a write that fails doesn't say how much of it got through.
+fn send_body(connection: net.Conn, edit client: smtp.Client, message: Str) -> smtp.Step {
+  var body = List<u8>(), end = List<u8>()
+  if not client.write_data(message, edit body) { panic("the client asked for the body") }
+  tasks.limit_waits(confirmation_timeout, () => connection.add(body)) catch e {
+    return read_refusal(connection, edit client, "{e}")
+  }
+
+  unfinished = client
+  step = client.end_data(edit end)
+  write_end(connection, end) catch e {
+    client = unfinished
+    return read_refusal(connection, edit client, "{e}")
+  }
+
+  step
+}
+
+// Fails only if the relay can't have the end. Over TLS, bytes whose write timed out or was
+// interrupted may still arrive.
+fn write_end(connection: net.Conn, end: [u8]) {
+  claim if fails { net.Conn.add failed error.Error { cause: :gone, .. } }
+
+  connection.add(end) catch e {
+    if e.cause is :gone { fail e }
+  }
+}
+
+// A relay that stops reading a message may have said why. If it didn't, the connection just broke.
+fn read_refusal(connection: net.Conn, edit client: smtp.Client, take reason: Text) -> smtp.Step {
+  var out = List<u8>(), step = smtp.Step.need_input
+  deadline = Clock.monotonic() + refusal_timeout
+  while step is :need_input {
+    reply =
+      (exchange(connection, edit out, deadline - Clock.monotonic()) catch _ { none }) else break
+    step = client.read(reply, edit out)
+  }
+
+  if step is not :failed(:refused) or client.code < 400 {
+    fail Breakdown { reason, fault: :passing }
+  }
+
+  step
 }
 
 // A relay that's shutting down may send 421 at any time (RFC 5321, 3.8), but the client takes
@@ -256,6 +303,9 @@ fn undelivered(client: smtp.Client, take reason: Text, ending: Fault) -> Outcome
   fault = if code >= 400 { fault_of_answer(code) } else { ending }
   if client.has_sent_mail_command { :not_sent(reason, fault) } else { :unusable(reason, fault) }
 }
+
+// The message was ended, and the connection didn't turn that end away.
+spec fn has_given_end() -> Bool { smtp.Client.end_data called and not write_end failed _ }
 
 // The client is in the state that `step` is meant for.
 spec fn is_next_step(step: smtp.Step, client: smtp.Client) -> Bool {

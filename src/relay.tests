@@ -418,7 +418,10 @@ test "however a message is cut off, it's only in doubt if its end may have been 
 
   // Over TLS, bytes whose write timed out may still arrive.
   is_in_doubt = size + 3 <= room or (size <= room and ending is :wake)
-  if words.refusal is some(refusal) {
+
+  // Unlike Linux, this network drops what's unread once a relay hangs up on a write.
+  can_be_read = size + 3 <= room or ending is :wake
+  if can_be_read and words.refusal is some(refusal) {
     expect outcome == refusal
   } else if is_in_doubt {
     expect outcome is :unconfirmed(_)

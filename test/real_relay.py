@@ -9,6 +9,7 @@ import socket
 import ssl
 import subprocess
 import threading
+import time
 
 # The program would inherit an ignored Ctrl-C, as when the tests run in the background.
 signal.signal(signal.SIGINT, signal.default_int_handler)
@@ -70,6 +71,10 @@ def converse(connection, security, inbox, fault):
             answer = "554 no recipients"
         elif command == "DATA":
             connection.sendall(b"354 go ahead\r\n")
+            if isinstance(fault, bytes):
+                lines.read(500)
+                connection.sendall(fault)
+                return time.sleep(0.2)
             data = b"".join(line.removeprefix(b".") for line in iter(lines.readline, b".\r\n"))
             mail = email.message_from_bytes(data, policy=email.policy.default)
             inbox.append((recipient, isinstance(connection, ssl.SSLSocket), mail))
@@ -85,9 +90,11 @@ def serve(listener, security, inbox, faults):
             converse(connection, security, inbox, next(faults, None))
         except OSError:
             pass  # The program hangs up on a certificate that it doesn't trust.
+        connection.close()
 
 
-# `faults` says what goes wrong with each of the first connections.
+# `faults` says what goes wrong with each of the first connections. Bytes are the relay's last words
+# before it hangs up partway through the message.
 def start(security, environment, options=(), faults=(), stdout=subprocess.PIPE):
     listener, inbox = socket.create_server(("127.0.0.1", 0)), []
     threading.Thread(target=serve, args=(listener, security, inbox, iter(faults)), daemon=True).start()
@@ -177,3 +184,15 @@ for options, rest in [(NOT_GONE, ["runtimes: bob@tv.example: not sent: the run w
     run, inbox = send("plain", {}, options, stdout=writer)
     assert run.returncode == -signal.SIGPIPE and len(inbox) == 1, run
     assert run.stderr.splitlines(True) == [ANN_SENT, *rest], run
+
+# This report is far more than the connection holds, so the relay cuts it off before its end.
+with open("log.csv", "w") as file:
+    file.write("program,producer,slot,in,out\n" + "Show,ann@tv.example,hour,10:00:00;00,11:00:00;00\n" * 20_000)
+RETRYING = "runtimes: trying 1 report again in 0 s (retry 1 of 5)\n"
+for security in ["plain", "starttls", "tls"]:
+    for last_words in [b"421 shutting down\r\n", b""]:
+        run, inbox = send(security, TRUST, RETRY_AT_ONCE, [last_words])
+        assert run.returncode == 0 and run.stderr == RETRYING and len(inbox) == 1, run
+    run, inbox = send(security, TRUST, RETRY_AT_ONCE, [b"552 too big\r\n"])
+    assert run.returncode == 3 and not inbox, run
+    assert run.stderr == "runtimes: ann@tv.example: not sent: the relay answered 552 too big\n", run
