@@ -122,6 +122,8 @@ data Day {
 }
 
 fn read_day(log_file: cli.File, schedule_file: cli.File) -> Day {
+  claim if succeeds { report.is_one_each(result.reports) }
+
   log_text = read_text(log_file)
   schedule_text = read_text(schedule_file)
   slots = Schedule.parse(schedule_text) catch e { fail stop_for(schedule_file, e) }
@@ -175,6 +177,8 @@ fn choose_reports(reports: [Report], only: [Address]) -> List<Report> {
       if is_chosen(own.producer, only) { result.has(own) }
     }
   }
+
+  claim if succeeds and report.is_one_each(reports) { report.is_one_each(result) }
 
   logged = reports.map(own => own.producer.person())
   for producer in only {

@@ -155,6 +155,19 @@ fn Relay.converse(self, edit client: smtp.Client, message: Str) -> Outcome {
 
 // The end is written by itself, because a write that fails doesn't say how much of it got through.
 fn send_body(connection: net.Conn, edit client: smtp.Client, message: Str) -> smtp.Step {
+  proved require is_next_step(:send_body, client)
+  claim smtp.Client.read never returned :sent
+  claim if succeeds {
+    is_next_step(result, client)
+      and if has_given_end() {
+        result is :need_input and client.stage() is :end_of_data
+      } else {
+        result is :failed(:refused) and smtp.Client.read returned :failed(:refused)
+      }
+  }
+
+  claim if fails { not has_given_end() }
+
   var body = List<u8>(), end = List<u8>()
   if not client.write_data(message, edit body) { panic("the client asked for the body") }
   tasks.limit_waits(confirmation_timeout, () => connection.add(body)) catch e {
@@ -183,9 +196,22 @@ fn write_end(connection: net.Conn, end: [u8]) {
 
 // A relay that stops reading a message may have said why. If it didn't, the connection just broke.
 fn read_refusal(connection: net.Conn, edit client: smtp.Client, take reason: Text) -> smtp.Step {
+  proved require is_next_step(:send_body, client)
+  claim smtp.Client.read never returned :sent
+  claim if succeeds {
+    result is :failed(:refused)
+      and smtp.Client.read returned :failed(:refused)
+      and client.code >= 400
+      and client.is_consistent()
+  }
+
   var out = List<u8>(), step = smtp.Step.need_input
   deadline = Clock.monotonic() + refusal_timeout
   while step is :need_input {
+    invariant client.is_consistent() and (client.is_in_body() or step is :failed(_))
+    invariant not smtp.Client.read returned :sent
+    invariant if step is :failed(:refused) { smtp.Client.read returned :failed(:refused) }
+
     reply =
       (exchange(connection, edit out, deadline - Clock.monotonic()) catch _ { none }) else break
     step = client.read(reply, edit out)
