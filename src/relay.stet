@@ -156,6 +156,7 @@ fn Relay.converse(self, edit client: smtp.Client, message: Str) -> Outcome {
 // The end is written by itself, because a write that fails doesn't say how much of it got through.
 fn send_body(connection: net.Conn, edit client: smtp.Client, message: Str) -> smtp.Step {
   proved require is_next_step(:send_body, client)
+  claim smtp.Client.end_data.calls.size <= 1
   claim smtp.Client.read never returned :sent
   claim if succeeds {
     is_next_step(result, client)
