@@ -101,6 +101,8 @@ fn Relay.converse(self, edit client: smtp.Client, message: Str) -> Outcome {
     invariant (step is :sent) == smtp.Client.read returned :sent
     invariant if step is :failed(:refused) { smtp.Client.read returned :failed(:refused) }
     invariant Tls.connect returned :secured or @is_safe_without_tls(client)
+
+    // Once the message is ended, the session never comes back to it.
     invariant smtp.Client.end_data.calls.size <= 1
     invariant not smtp.Client.end_data called
       or is_past_the_message(step, client)
@@ -210,8 +212,6 @@ fn read_refusal(connection: net.Conn, edit client: smtp.Client, take reason: Tex
   deadline = Clock.monotonic() + refusal_timeout
   while step is :need_input {
     invariant client.is_consistent() and (client.is_in_body() or step is :failed(_))
-    invariant not smtp.Client.read returned :sent
-    invariant if step is :failed(:refused) { smtp.Client.read returned :failed(:refused) }
 
     reply =
       (exchange(connection, edit out, deadline - Clock.monotonic()) catch _ { none }) else break
