@@ -186,3 +186,16 @@ test "a part with no column of its own is judged where a row's part is" {
     `3: "2 of 2" looks like a part, but no column is headed "part"`,
   ]
 }
+
+test "other columns are still ignored, and so is any column beside a part column" {
+  drama = """
+    program,producer,slot,in,out,episode,Partner
+    Drama,ann@tv.example,hour,10:00:00;00,11:00:00;00,2 of 6,Studio 1
+    """
+  quiz = """
+    program,producer,slot,in,out,part,Part of series
+    Quiz,ann@tv.example,hour,10:00:00;00,10:30:00;00,1 of 2,4 of 6
+    Quiz,ann@tv.example,hour,10:35:00;02,11:05:00;02,2 of 2,4 of 6
+    """
+  expect parse(each(drama, quiz), two_slots()).programs.map(own => own.frames()) == [107_892]
+}
