@@ -55,7 +55,8 @@ fault left untried. After a round, `send` says this on standard error, waits, an
 Other failures, such as a 5xx answer or a bad certificate, are final. So is a report that "may or
 may not have been sent", because the connection broke or timed out once the relay had all of it.
 Trying that again could mail its producer twice. One that's cut off before its end is written is
-"not sent", and goes by the relay's refusal if that can still be read, or else as a broken connection.
+"not sent". The relay's refusal decides whether it's tried again, if that can still be read.
+Otherwise it counts as a broken connection.
 
 A producer's one line comes as soon as their outcome is final, and gives their last round's reason.
 The exit code is 0 if every report was accepted in some round. Ctrl-C during a wait stops the run at
@@ -146,7 +147,7 @@ Proved for every input, of the files:
   title, producer, slot, points and part. Each row of an accepted schedule became one slot, and a
   row gets the slot that it names. So a file with a refused row is refused as a whole. That a
   good file is accepted, how a heading's case and spaces are ignored, and how mistakes are worded,
-  are only tested. So is catching stray quotes that join several lines into one row.
+  are only tested. So is refusing or warning of quotes that join several lines into one row.
 - A row whose cells are all good is refused exactly when it's more than 12 hours over its slot, and
   nobody is mailed from a log that has one. That catches every swap of in and out where the row
   and its slot are each at most 5:59:59.
@@ -189,9 +190,10 @@ Of the mail:
 - Every producer is tried at least once, unless the relay was found unusable or the run was
   interrupted. That refusing one producer doesn't stop the rest is only tested, with every error
   code.
-- A try only counts as not sent if the message was never finished, or the relay answered it with an
-  error. The reverse isn't proved: a report that never reached the relay can still be called "may or
-  may not have been sent".
+- A try only counts as not sent if the message was never ended, the connection was gone when its end
+  was to be written, or the relay answered it with an error. That a report that's cut off counts as
+  not sent is only tested. One that was all written, but never reached the relay, can still be
+  called "may or may not have been sent".
 - A report is only tried again if each earlier try counted as not sent, with a passing fault. Which
   faults count as passing is only tested, with every error code. So it isn't proved that a 5xx
   answer is final.
@@ -210,7 +212,8 @@ are then printed, in the right words and order, is only tested.
 
 The proofs about mail stop at the SMTP client: they cover what it's given, and what's made of its
 answers. Carrying its bytes to and from the relay, and the time limits, are only tested, against a
-scripted server that refuses, dawdles, stalls and hangs up, and a real one with TLS and a password.
+scripted server that refuses, dawdles, stalls, hangs up, cuts a message off and says 421 after any
+answer, and a real one with TLS and a password.
 
 The command line, opening the files, stopping at a signal and the other exit codes are only tested
 too. So is the whole path from the files to the printed reports: over 50,000 random programs on the
