@@ -9,21 +9,23 @@ import unix
 import ./samples
 import ./scripted_relay { Quirk, ScriptedRelay, Treatment, local_relay }
 
-fn with_example_day(scene: fn()) {
+// The machine has these two files, named "log" and "slots", and a mail relay named "smtp".
+fn with_files(log: [u8], slots: [u8], scene: fn()) {
   _ = mail_relay_address("smtp")
-  scenarios.run(
-    main,
-    autostart: false,
-    files: [("log", samples.log_csv.bytes), ("slots", samples.schedule_csv.bytes)],
-    scene,
-  )
+  scenarios.run(main, autostart: false, files: [("log", log), ("slots", slots)], scene)
 }
+
+fn with_example_day(scene: fn()) { with_files(samples.log_csv, samples.schedule_csv, scene) }
 
 fn send_arguments() -> Text {
   "send log slots --relay {mail_relay_address("smtp")} --from desk@tv.example"
 }
 
 fn send(more: Str = "") -> CommandResult { run_command("{send_arguments()} {more}") }
+
+fn send_to_closed_port(more: Str = "") -> CommandResult {
+  run_command("send log slots --relay 127.0.0.1:1 --security plain --from desk@tv.example {more}")
+}
 
 fn warning(line: Int, slot: Str) -> Text {
   "runtimes: slots:{line}: warning: no program is logged for slot \"{slot}\"\n"
@@ -910,5 +912,258 @@ test "check has neither --retries nor --wait" with scenarios {
   with_example_day(() => {
     outcome = run_command("check log slots {option} 1")
     expect outcome.exit_code == 2 and outcome.stdout == "" and outcome.stderr.contains(option)
+  })
+}
+
+const about_labels = """
+  Labels are drop-frame timecode, which skips some frame numbers and isn't clock time.
+  True elapsed time is the frame count times 1001/30000 seconds.
+  Times are rounded to the millisecond here, but OVER and UNDER go by the exact time.
+  """
+
+test "files are read as a spreadsheet saves them, whatever the order and case of their headings"
+    with scenarios {
+  log = """
+    \u{feff},,
+    Out, In ,Note,SLOT,Producer,Program,note
+    18;29;30;00, 18;00;00;00 ,live,"Six, late",ann@TV.example,"The ""Six"" News",
+    ,,,,,,
+    19:10:00;00,19:00:00;00,,seven,bob@tv.example,Café Talk,x
+
+    """
+  slots = """
+    \u{feff}Tolerance,Slot,Length
+    0.5,"Six, late",00:29:30
+
+    0,seven,0:09:59.999
+
+    """
+  with_files(log.replace("\n", "\r\n"), slots.replace("\n", "\r\n"), () => {
+    expect run_command("check log slots") == CommandResult {
+      stdout: """
+        To ann@tv.example: 0 of 1 program flagged.
+
+                                           Label        Label        Label                True elapsed         Slot  Difference  Tolerance
+        Program         Result  Slot       in           out          duration     Frames          time       length   (seconds)  (seconds)
+        The "Six" News  ok      Six, late  18:00:00;00  18:29:30;00  00:29:30;00   53046   0:29:29.968  0:29:30.000      -0.032      0.500
+
+        {about_labels}
+
+        To bob@tv.example: 1 of 1 program flagged.
+
+                                  Label        Label        Label                True elapsed         Slot  Difference  Tolerance
+        Program    Result  Slot   in           out          duration     Frames          time       length   (seconds)  (seconds)
+        Café Talk  OVER    seven  19:00:00;00  19:10:00;00  00:10:00;00   17982   0:09:59.999  0:09:59.999      +0.000      0.000
+
+        {about_labels}
+
+
+        """,
+    }
+  })
+}
+
+test "a length on the edge of its tolerance fits, and one that misses by any amount is flagged"
+    with scenarios {
+  log = """
+    program,producer,slot,in,out
+    Short,ann@tv.example,ten,10:00:00;00,10:00:08;29
+    Low edge,ann@tv.example,ten,10:00:00;00,10:00:09;00
+    High edge,ann@tv.example,ten,10:00:00;00,10:00:11;00
+    Long,ann@tv.example,ten,10:00:00;00,10:00:11;01
+    One frame,ann@tv.example,flash,10:00:00;00,10:00:00;01
+    Nothing,ann@tv.example,ten,10:00:00;00,10:00:00;00
+
+    """
+  slots = """
+    slot,length,tolerance
+    ten,0:00:10.010,1.001
+    flash,0:00:00.033,0
+
+    """
+  with_files(log, slots, () => {
+    expect run_command("check log slots") == CommandResult {
+      stdout: """
+        To ann@tv.example: 4 of 6 programs flagged.
+
+                                  Label        Label        Label                True elapsed         Slot  Difference  Tolerance
+        Program    Result  Slot   in           out          duration     Frames          time       length   (seconds)  (seconds)
+        Short      UNDER   ten    10:00:00;00  10:00:08;29  00:00:08;29     269   0:00:08.976  0:00:10.010      -1.034      1.001
+        Low edge   ok      ten    10:00:00;00  10:00:09;00  00:00:09;00     270   0:00:09.009  0:00:10.010      -1.001      1.001
+        High edge  ok      ten    10:00:00;00  10:00:11;00  00:00:11;00     330   0:00:11.011  0:00:10.010      +1.001      1.001
+        Long       OVER    ten    10:00:00;00  10:00:11;01  00:00:11;01     331   0:00:11.044  0:00:10.010      +1.034      1.001
+        One frame  OVER    flash  10:00:00;00  10:00:00;01  00:00:00;01       1   0:00:00.033  0:00:00.033      +0.000      0.000
+        Nothing    UNDER   ten    10:00:00;00  10:00:00;00  00:00:00;00       0   0:00:00.000  0:00:10.010     -10.010      1.001
+
+        {about_labels}
+
+
+        """,
+    }
+  })
+}
+
+test "a wrapped title is reported on one line, and a wrapped blank row isn't warned of"
+    with scenarios {
+  log = """
+    program,producer,slot,in,out
+    "Late
+    Review",ann@tv.example,late,23:30:00;00,00:14:31;10
+    ,"
+    ",,,
+    News,ann@tv.example,six,18:00:00;00,18:29:30;00
+
+    """
+  slots = """
+    slot,length,tolerance,note
+    spare,0:05:00,1,
+    six,0:29:30,2,"live
+    from the studio"
+    late,0:45:00,10,
+
+    """
+  with_files(log, slots, () => {
+    expect run_command("check log slots") == CommandResult {
+      stdout: """
+        To ann@tv.example: 1 of 2 programs flagged.
+
+                                   Label        Label        Label                True elapsed         Slot  Difference  Tolerance
+        Program      Result  Slot  in           out          duration     Frames          time       length   (seconds)  (seconds)
+        Late\u{fffd}Review  UNDER   late  23:30:00;00  00:14:31;10  00:44:31;10   80060   0:44:31.335  0:45:00.000     -28.665     10.000
+        News         ok      six   18:00:00;00  18:29:30;00  00:29:30;00   53046   0:29:29.968  0:29:30.000      -0.032      2.000
+
+        {about_labels}
+
+
+        """,
+      stderr: """
+        runtimes: slots:3: warning: a quote runs on to line 4, and may hide a row
+        runtimes: log:2: warning: a quote runs on to line 3, and may hide a row
+        runtimes: slots:2: warning: no program is logged for slot "spare"
+
+        """,
+    }
+  })
+}
+
+test "a part may be empty, a break may be 12 hours, and a row with no part stays by itself"
+    with scenarios {
+  log = """
+    program,producer,slot,part,in,out
+    Feed,cy@tv.example,day,3 of 3,14:00:00;01,15:00:00;01
+    Feed,cy@tv.example,day,,16:00:00;00,18:00:00;00
+    Feed,cy@tv.example,day,1 of 3,01:00:00;00,02:00:00;00
+    Feed,cy@tv.example,day,2 of 3,02:00:00;00,02:00:00;00
+
+    """
+  slots = "slot,length,tolerance\nday,2:00:00,0.007\n"
+  with_files(log, slots, () => {
+    expect run_command("check log slots") == CommandResult {
+      stdout: """
+        To cy@tv.example: 2 of 2 programs flagged.
+
+                                     Label        Label        Label                True elapsed         Slot  Difference  Tolerance
+        Program        Result  Slot  in           out          duration     Frames          time       length   (seconds)  (seconds)
+        Feed           UNDER   day   01:00:00;00  15:00:00;01  02:00:00;00  215784   1:59:59.993  2:00:00.000      -0.007      0.007
+        - part 1 of 3                01:00:00;00  02:00:00;00  01:00:00;00  107892   0:59:59.996
+        - part 2 of 3                02:00:00;00  02:00:00;00  00:00:00;00       0   0:00:00.000
+        - part 3 of 3                14:00:00;01  15:00:00;01  01:00:00;00  107892   0:59:59.996
+        Feed           UNDER   day   16:00:00;00  18:00:00;00  02:00:00;00  215784   1:59:59.993  2:00:00.000      -0.007      0.007
+
+        {about_labels}
+        A program in parts is the exact sum of its parts, without the breaks.
+
+
+        """,
+    }
+  })
+}
+
+test "each of the log's bad rows is listed with its first mistake, and nobody is mailed"
+    with scenarios {
+  log = """
+    program,producer,slot,in,out
+    A,ann@tv.example,h,10:01:00;00,11:01:00;01
+    B,ann@tv.example,h,10:10:00;00,11:10:00:00
+    C,ann@tv.example,h,10:00:00;00,24:00:00;00
+    D,ann,H,10:00:00;00,11:00:00;00
+    E,ann@tv.example,H,10:00:00;00,11:00:00;00
+     ,ann@tv.example,h,10:00:00;00,11:00:00;00
+
+    """
+  slots = "slot,length,tolerance\nh,1:00:00,1\n"
+  with_files(log, slots, () => {
+    expect send_to_closed_port() == CommandResult {
+      exit_code: 1,
+      stderr: """
+        runtimes: log:2: in "10:01:00;00" names a frame that drop-frame timecode skips
+        runtimes: log:3: out "11:10:00:00" isn't a drop-frame label, which is written HH:MM:SS;FF
+        runtimes: log:4: out "24:00:00;00" is out of range: hours go up to 23, minutes and seconds to 59, and frames to 29
+        runtimes: log:5: producer "ann" isn't a mail address
+        runtimes: log:6: slot "H" isn't in the schedule
+        runtimes: log:7: program is empty
+
+        """,
+    }
+  })
+}
+
+test "each of the schedule's bad rows is listed, down to a line of broken CSV" with scenarios {
+  log = """
+    program,producer,slot,in,out
+    A,ann@tv.example,h,10:00:00;00,11:00:00;00
+
+    """
+  slots = """
+    slot,length,tolerance
+    h,1:00:00,1
+    h,0:30:00,1
+    x,00:30:00;00,1
+    y,0:30:00,-2
+    z,0:30:00
+
+    """
+  with_files(log, slots, () => {
+    expect run_command("check log slots") == CommandResult {
+      exit_code: 1,
+      stderr: """
+        runtimes: slots:3: slot "h" is already in the schedule
+        runtimes: slots:4: length "00:30:00;00" isn't a clock time of up to a day, such as 0:29:30 or 0:29:30.500
+        runtimes: slots:5: tolerance "-2" isn't a number of seconds of up to a day, such as 2 or 0.500
+        runtimes: slots:6: a row has a different number of cells than the header
+
+        """,
+    }
+  })
+}
+
+test "ditto marks that begin in the header are a mistake too" with scenarios {
+  log = """
+    program,producer,slot,in,out,"
+    A,ann@tv.example,h,10:00:00;00,11:00:00;00,"
+    B,bob@tv.example,h,11:00:00;00,12:00:00;00,x
+
+    """
+  slots = "slot,length,tolerance\nh,1:00:00,1\n"
+  with_files(log, slots, () => {
+    expect run_command("check log slots") == CommandResult {
+      exit_code: 1,
+      stderr: "runtimes: log:1: a quote runs on to a later line, and seems to hide a row\n",
+    }
+  })
+}
+
+test "a mistyped --only is found before the relay is tried" with scenarios {
+  log = """
+    program,producer,slot,in,out
+    A,ann@tv.example,h,10:00:00;00,11:00:00;00
+
+    """
+  slots = "slot,length,tolerance\nh,1:00:00,1\n"
+  with_files(log, slots, () => {
+    expect send_to_closed_port("--only ann@tv.example --only rob@tv.example") == CommandResult {
+      exit_code: 2,
+      stderr: "runtimes: --only rob@tv.example isn't a producer in the log\n",
+    }
   })
 }
