@@ -5,7 +5,8 @@ import tasks
 import uuid
 import ./address { Address }
 import ./notice
-import ./relay { Fault, Outcome, Relay }
+import ./outcome { Fault, Outcome }
+import ./relay { Relay }
 import ./report { Report }
 
 pub type Retries = Int where 0 <= it <= 5

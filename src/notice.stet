@@ -1,6 +1,6 @@
 // The lines that tell the operator how the run is going.
 import system
-import ./relay { Outcome }
+import ./outcome { Outcome }
 import ./report { Report }
 
 // Prints one line on standard error, with any control characters escaped.

@@ -6,6 +6,7 @@ import smtp
 import tasks
 import tls { Tls }
 import ./address { Address }
+import ./outcome { Fault, Outcome, describe_answer }
 
 const reply_timeout = 1m
 const quit_timeout = 5s
@@ -20,16 +21,6 @@ pub type Security = starttls | tls | plain
 pub data Login { user: Text, password: settings.Secret }
 
 pub data Relay { peer: settings.Peer, security: Security, login: Login? = none }
-
-// Whether a later try could go better.
-pub type Fault = passing | final
-
-pub type Outcome =
-  | sent
-  | not_sent(reason: Text, Fault)  // Another producer's report may still get through.
-  | unusable(reason: Text, Fault)  // The relay failed before it was told whom the message is for.
-  // The relay may have the whole message, but didn't accept or refuse it.
-  | unconfirmed(reason: Text)
 
 // The connection couldn't be made or secured, or it broke or timed out.
 type Breakdown { reason: Text, fault: Fault }
@@ -56,8 +47,11 @@ pub fn Relay.deliver(self, sender: Address, recipient: Address, message: Str) ->
 
   var client = @new_client(sender, recipient)
   @converse(edit client, message) catch e {
-    if tasks.is_canceled() { return broken_off(client, "the run was interrupted", :final) }
-    broken_off(client, e.reason, e.fault)
+    if tasks.is_canceled() {
+      return Outcome.without_yes_or_no(client, "the run was interrupted", :final)
+    }
+
+    Outcome.without_yes_or_no(client, e.reason, e.fault)
   }
 }
 
@@ -120,7 +114,11 @@ fn Relay.converse(self, edit client: smtp.Client, message: Str) -> Outcome {
         var reply = replace(edit farewell, [])
         if reply.is_empty() {
           reply = exchange(connection, edit out, deadline - Clock.monotonic())
-            else return broken_off(client, "the relay closed the connection", :passing)
+            else return Outcome.without_yes_or_no(
+              client,
+              "the relay closed the connection",
+              :passing,
+            )
         } else {
           out.clear()  // The 421 stands for the answer to these commands.
         }
@@ -133,7 +131,7 @@ fn Relay.converse(self, edit client: smtp.Client, message: Str) -> Outcome {
       // A moment later, it would have cut off the handshake. It mustn't be read as if it came by
       // TLS.
       :start_tls if not farewell.is_empty() =>
-        return :unusable("the relay answered {farewell.utf8_lossy().trim()}", :passing)
+        return :unusable(describe_answer(farewell.utf8_lossy().trim()), :passing)
       :start_tls => {
         @secure(connection)
         step = client.confirm_tls(edit out)
@@ -149,7 +147,7 @@ fn Relay.converse(self, edit client: smtp.Client, message: Str) -> Outcome {
       }
       :failed(failure) => {
         quit(connection, edit out)
-        return failed(client, failure)
+        return Outcome.of_client_failure(client, failure)
       }
     }
   }
@@ -287,48 +285,6 @@ fn quit(connection: net.Conn, edit out: List<u8>) {
   if not out.is_empty() {
     _ = exchange(connection, edit out, quit_timeout) catch _ { none }
   }
-}
-
-fn failed(client: smtp.Client, failure: smtp.Failure) -> Outcome {
-  answer = describe_answer(client.code, client.last_reply_text)
-  fault = fault_of_answer(client.code)
-  match failure {
-    // The answer's text is left out here, because it may repeat the password.
-    :refused if client.stage() is :sign_in =>
-      :unusable("the relay answered {client.code} to the sign-in", fault)
-    :refused if client.code >= 400 => undelivered(client, answer, fault)
-    :refused => broken_off(client, answer, :final)
-    :malformed => broken_off(client, "the relay's answer isn't SMTP", :final)
-    :no_tls => :unusable("the relay doesn't offer STARTTLS", :final)
-    :no_auth_method => :unusable("the relay doesn't offer to sign in by password", :final)
-    :no_eight_bit | :no_utf8 | :wrong_state =>
-      panic("the options ask for no 8-bit text, and each step is followed")
-  }
-}
-
-fn describe_answer(code: Int, text: Str) -> Text { "the relay answered {code} {text}" }
-
-fn fault_of_answer(code: Int) -> Fault {
-  if 400 <= code < 500 { :passing } else { :final }
-}
-
-// The outcome of a session that ended without a clear yes or no.
-fn broken_off(client: smtp.Client, take reason: Text, fault: Fault) -> Outcome {
-  if client.stage() is :end_of_data { return :unconfirmed(reason) }
-  undelivered(client, pending_refusal(client) else reason, fault)
-}
-
-// The client holds back a refusal until the commands that were sent with it have been answered.
-fn pending_refusal(client: smtp.Client) -> Text? {
-  if client.is_sender_refused() { return describe_answer(client.code, client.last_reply_text) }
-  client.refusals.first().map(refusal => describe_answer(refusal.raw_code, refusal.text))
-}
-
-// If the relay refused a command, that decides the fault, however the session went on to end.
-fn undelivered(client: smtp.Client, take reason: Text, ending: Fault) -> Outcome {
-  code = client.refusals.first()?.raw_code else client.code
-  fault = if code >= 400 { fault_of_answer(code) } else { ending }
-  if client.has_sent_mail_command { :not_sent(reason, fault) } else { :unusable(reason, fault) }
 }
 
 // The message was ended, and the connection didn't turn that end away.
