@@ -1,19 +1,11 @@
 // Hands one message to the mail relay, over a connection of its own, and says what became of it.
-import error
-import net
 import settings
 import smtp
 import tasks
 import tls { Tls }
 import ./address { Address }
-import ./outcome { Fault, Outcome, describe_answer }
-
-const reply_timeout = 1m
-const quit_timeout = 5s
-const refusal_timeout = 5s
-
-// By now the relay has the message, so giving up early risks a second copy (RFC 5321, 4.5.3.2.6).
-const confirmation_timeout = 10m
+import ./link { Breakdown, Link, refusal_timeout }
+import ./outcome { Outcome, describe_answer }
 
 // `starttls` upgrades a plain connection before anything is sent, and `tls` begins with TLS.
 pub type Security = starttls | tls | plain
@@ -22,8 +14,8 @@ pub data Login { user: Text, password: settings.Secret }
 
 pub data Relay { peer: settings.Peer, security: Security, login: Login? = none }
 
-// The connection couldn't be made or secured, or it broke or timed out.
-type Breakdown { reason: Text, fault: Fault }
+// The relay itself ended the session. Unlike a Breakdown, that can't be due to an interruption.
+type Shutdown { reason: Text }
 
 pub fn Relay.deliver(self, sender: Address, recipient: Address, message: Str) -> Outcome {
   // The client only gives the step `sent` if the relay accepted the whole message.
@@ -47,11 +39,12 @@ pub fn Relay.deliver(self, sender: Address, recipient: Address, message: Str) ->
 
   var client = @new_client(sender, recipient)
   @converse(edit client, message) catch e {
-    if tasks.is_canceled() {
-      return Outcome.without_yes_or_no(client, "the run was interrupted", :final)
+    match e {
+      Shutdown(shutdown) => Outcome.without_yes_or_no(client, shutdown.reason, :passing)
+      Breakdown(_) if tasks.is_canceled() =>
+        Outcome.without_yes_or_no(client, "the run was interrupted", :final)
+      Breakdown(breakdown) => Outcome.without_yes_or_no(client, breakdown.reason, breakdown.fault)
     }
-
-    Outcome.without_yes_or_no(client, e.reason, e.fault)
   }
 }
 
@@ -80,16 +73,9 @@ fn Relay.converse(self, edit client: smtp.Client, message: Str) -> Outcome {
     not has_given_end() or client.code >= 400
   }
 
-  connection = net.connect(@peer.host, @peer.port) catch e {
-    fail Breakdown { reason: "{e}", fault: :passing }
-  }
-
-  if @security is :tls { @secure(connection) }
-  var step = smtp.Step.need_input, out = List<u8>()
-  var awaited = client.stage(), deadline = Clock.monotonic() + reply_timeout
-
-  // A 421 that arrived with the answer before it, and that the client hasn't been given yet.
-  var farewell = List<u8>()
+  var link = Link.open(@peer)
+  if @security is :tls { link.secure(@peer) }
+  var step = smtp.Step.need_input
   loop {
     invariant is_next_step(step, client)
     invariant (step is :sent) == smtp.Client.read returned :sent
@@ -104,57 +90,49 @@ fn Relay.converse(self, edit client: smtp.Client, message: Str) -> Outcome {
     invariant not has_given_end() or is_past_the_message(step, client)
 
     match step {
-      :need_input => {
-        // The time starts again for each answer, but not for each piece of one.
-        if not out.is_empty() or client.stage() != awaited {
-          awaited = client.stage()
-          deadline = Clock.monotonic() + time_to_answer(awaited)
-        }
-
-        var reply = replace(edit farewell, [])
-        if reply.is_empty() {
-          reply = exchange(connection, edit out, deadline - Clock.monotonic())
-            else return Outcome.without_yes_or_no(
-              client,
-              "the relay closed the connection",
-              :passing,
-            )
-        } else {
-          out.clear()  // The 421 stands for the answer to these commands.
-        }
-
-        farewell = reply.split_off(start_of_farewell(reply))
-        step = read_reply(edit client, reply, edit out)
-      }
-      :send_body if not farewell.is_empty() => step = :need_input
-      :send_body => step = send_body(connection, edit client, message)
-      // A moment later, it would have cut off the handshake. It mustn't be read as if it came by
-      // TLS.
-      :start_tls if not farewell.is_empty() =>
-        return :unusable(describe_answer(farewell.utf8_lossy().trim()), :passing)
+      :need_input => step = hear_relay(edit link, edit client)
       :start_tls => {
-        @secure(connection)
-        step = client.confirm_tls(edit out)
+        link.secure(@peer)
+        step = client.confirm_tls(edit link.commands)
       }
       :sign_in => {
         login = @login else panic("the client only signs in if there's a login")
-        step = client.sign_in(login.user, login.password.expose(), edit out)
+        step = client.sign_in(login.user, login.password.expose(), edit link.commands)
       }
+      :send_body => step = send_body(edit link, edit client, message)
       :partly_sent => panic("there's only one recipient")
       :sent => {
-        quit(connection, edit out)
+        link.quit()
         return :sent
       }
       :failed(failure) => {
-        quit(connection, edit out)
+        link.quit()
         return Outcome.of_client_failure(client, failure)
       }
     }
   }
 }
 
+// Gives the client the relay's next bytes, and returns the step to take.
+fn hear_relay(edit link: Link, edit client: smtp.Client) -> smtp.Step {
+  reply = link.next_reply(client.stage())
+    else fail Shutdown { reason: "the relay closed the connection" }
+  step = read_reply(edit client, reply, edit link.commands)
+  if link.early_421.is_empty() { return step }
+
+  // The next reply will be that 421, but these two steps would go ahead without reading it.
+  match step {
+    // The client can take a refusal during the body. Reading this one first means that a relay
+    // that's shutting down never gets the message, so the report can be tried again.
+    :send_body => :need_input
+    // A moment later, it would have cut off the handshake. It mustn't be read as if it came by TLS.
+    :start_tls => fail Shutdown { reason: describe_answer(link.early_421.utf8_lossy().trim()) }
+    else => step
+  }
+}
+
 // The end is written by itself, because a write that fails doesn't say how much of it got through.
-fn send_body(connection: net.Conn, edit client: smtp.Client, message: Str) -> smtp.Step {
+fn send_body(edit link: Link, edit client: smtp.Client, message: Str) -> smtp.Step {
   proved require is_next_step(:send_body, client)
   claim smtp.Client.end_data.calls.size <= 1
   claim smtp.Client.read never returned :sent
@@ -171,32 +149,22 @@ fn send_body(connection: net.Conn, edit client: smtp.Client, message: Str) -> sm
 
   var body = List<u8>(), end = List<u8>()
   if not client.write_data(message, edit body) { panic("the client asked for the body") }
-  tasks.limit_waits(confirmation_timeout, () => connection.add(body)) catch e {
-    return read_refusal(connection, edit client, "{e}")
-  }
+  link.write_body(body) catch e { return read_refusal(edit link, edit client, "{e}") }
 
+  // After `end_data`, the client would believe a 250, and a break would leave the message in doubt.
+  // Neither is right if the end never went out, so then the client is put back as it was.
   unfinished = client
   step = client.end_data(edit end)
-  write_end(connection, end) catch e {
+  link.write_end(end) catch e {
     client = unfinished
-    return read_refusal(connection, edit client, "{e}")
+    return read_refusal(edit link, edit client, "{e}")
   }
 
   step
 }
 
-// Fails only if the relay can't have the end. Over TLS, bytes whose write timed out or was
-// interrupted may still arrive.
-fn write_end(connection: net.Conn, end: [u8]) {
-  claim if fails { net.Conn.add failed error.Error { cause: :gone, .. } }
-
-  connection.add(end) catch e {
-    if e.cause is :gone { fail e }
-  }
-}
-
 // A relay that stops reading a message may have said why. If it didn't, the connection just broke.
-fn read_refusal(connection: net.Conn, edit client: smtp.Client, take reason: Text) -> smtp.Step {
+fn read_refusal(edit link: Link, edit client: smtp.Client, take reason: Text) -> smtp.Step {
   proved require is_next_step(:send_body, client)
   claim smtp.Client.read never returned :sent
   claim if succeeds {
@@ -206,14 +174,14 @@ fn read_refusal(connection: net.Conn, edit client: smtp.Client, take reason: Tex
       and client.is_consistent()
   }
 
-  var out = List<u8>(), step = smtp.Step.need_input
+  // The relay would take any command for more of the message, so none is sent.
+  var unsent = List<u8>(), step = smtp.Step.need_input
   deadline = Clock.monotonic() + refusal_timeout
   while step is :need_input {
     invariant client.is_consistent() and (client.is_in_body() or step is :failed(_))
 
-    reply =
-      (exchange(connection, edit out, deadline - Clock.monotonic()) catch _ { none }) else break
-    step = client.read(reply, edit out)
+    reply = link.last_words(deadline) else break
+    step = client.read(reply, edit unsent)
   }
 
   if step is not :failed(:refused) or client.code < 400 {
@@ -221,17 +189,6 @@ fn read_refusal(connection: net.Conn, edit client: smtp.Client, take reason: Tex
   }
 
   step
-}
-
-// A relay that's shutting down may send 421 at any time (RFC 5321, 3.8), but the client takes
-// whatever arrives behind a whole answer for garbage. Returns where a line after the first begins
-// with 421, or with as much of that as has arrived, or else the end of `reply`.
-fn start_of_farewell(reply: [u8]) -> Int {
-  for at in 1..reply.size {
-    if reply[at - 1] == '\n' and "421".bytes.starts_with(reply[at..].first_items(3)) { return at }
-  }
-
-  reply.size
 }
 
 // This is only here to claim what smtp doesn't say of `read`.
@@ -250,45 +207,8 @@ fn read_reply(edit client: smtp.Client, reply: [u8], edit out: List<u8>) -> smtp
   client.read(reply, edit out)
 }
 
-fn time_to_answer(stage: smtp.Stage) -> Duration {
-  if stage is :end_of_data { confirmation_timeout } else { reply_timeout }
-}
-
-fn Relay.secure(self, connection: net.Conn) {
-  handshake = Tls.connect(connection, @peer.host, [], none, none)
-  if handshake is :secured { return }
-
-  // `peer` is how a hang-up shows, though it also covers a relay that doesn't speak TLS.
-  is_passing = handshake is :timed_out | :malformed | :refused(:peer | :too_many)
-  fail Breakdown {
-    reason: "{tls.describe_connect(handshake)}",
-    fault: if is_passing { :passing } else { :final },
-  }
-}
-
-// Sends what's in `out`, and waits for the relay's next bytes.
-fn exchange(connection: net.Conn, edit out: List<u8>, timeout: Duration) -> List<u8>? {
-  tasks.limit_waits(timeout, () => {
-    if not out.is_empty() { connection.add(out) }
-    out.clear()
-    connection.next()
-  }) catch e {
-    // In TLS 1.3, a relay only asks for our certificate by breaking off after the handshake.
-    wants_certificate = Tls.ending(connection) is :needs_client_certificate
-    fail Breakdown { reason: "{e}", fault: if wants_certificate { :final } else { :passing } }
-  }
-}
-
-// The client has put QUIT in `out` if the session allows it. The outcome is already settled, so a
-// failure here doesn't matter.
-fn quit(connection: net.Conn, edit out: List<u8>) {
-  if not out.is_empty() {
-    _ = exchange(connection, edit out, quit_timeout) catch _ { none }
-  }
-}
-
 // The message was ended, and the connection didn't turn that end away.
-spec fn has_given_end() -> Bool { smtp.Client.end_data called and not write_end failed _ }
+spec fn has_given_end() -> Bool { smtp.Client.end_data called and not Link.write_end failed _ }
 
 // The client is in the state that `step` is meant for.
 spec fn is_next_step(step: smtp.Step, client: smtp.Client) -> Bool {

@@ -1,5 +1,6 @@
 import fake_net
 import test_peers
+import ./outcome { Fault }
 import ./scripted_relay { Quirk, Reaction, ScriptedRelay, local_relay }
 
 with fake_net
@@ -197,18 +198,6 @@ test "commands that are sent together have a minute each" {
   }
 
   expect server.serve(() => deliver_to_ann(local_relay())) == :sent
-}
-
-test "a wait whose time has already run out fails at once" {
-  var server = ScriptedRelay { quirks: [Quirk { at: "greeting", reaction: :stall }] }
-  server.serve(() => {
-    peer = local_relay().peer
-    connection = net.connect(peer.host, peer.port) catch _ { panic("the server is listening") }
-    var out = List<u8>()
-    start = Clock.monotonic()
-    expect exchange(connection, edit out, each(0s, 0s - 1ms)) fails _
-    expect Clock.monotonic() - start < 1s
-  })
 }
 
 test "an odd answer to the message is neither a yes nor a no" {
