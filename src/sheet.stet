@@ -87,7 +87,7 @@ pub fn Sheet.open(text: Str, columns: [Str], optional_columns: [Str] = []) -> Sh
   }
 
   var file = Sheet { text, reader, names }
-  file.note_if_wrapped()
+  file.check_quotes()
   file
 }
 
@@ -112,9 +112,7 @@ pub fn Sheet.next(edit self) -> Bool {
     fail @stop_at(broken_csv(csv.ParseError { line: @reader.line, kind: :wrong_cell_count }))
   }
 
-  if may_hide_a_row(@reader.row) { fail @stop_at(runaway_quote(@reader.line)) }
-
-  @note_if_wrapped()
+  @check_quotes()
   @rows_read += 1
   true
 }
@@ -129,29 +127,31 @@ pub fn Sheet.reject(edit self, bad: BadRow) {
   @mistakes.push(Mistake { line: @reader.line, message: bad.message })
 }
 
-fn Sheet.note_if_wrapped(edit self) {
+// Two stray quotes, such as ditto marks, are valid CSV: they make one cell of all that's between
+// them. So if the current row, which may be the header, runs over several lines, it's either
+// refused or noted for a warning.
+fn Sheet.check_quotes(edit self) {
+  line = @reader.line
   breaks = @reader.row.sum(cell => cell.count("\n"))
-  if breaks > 0 {
-    @wrapped_rows.push(WrappedRow { first_line: @reader.line, last_line: @reader.line + breaks })
+  if breaks == 0 { return }
+  if seems_to_hide_a_row(@reader.row) {
+    message = "a quote runs on to a later line, and seems to hide a row"
+    fail @stop_at(Mistake { line, message })
   }
+
+  @wrapped_rows.push(WrappedRow { first_line: line, last_line: line + breaks })
+}
+
+// Where quotes have joined two rows into one, its cells hold a row's worth of commas, which cells
+// that are only wrapped seldom do. A hidden row that's short of a cell gets past this.
+fn seems_to_hide_a_row(wrapped_cells: [Text]) -> Bool {
+  wrapped_cells.sum(cell => cell.count(",")) >= wrapped_cells.size - 1
 }
 
 fn Sheet.stop_at(self, mistake: Mistake) -> Mistakes { Mistakes { all: @mistakes + [mistake] } }
 
 fn broken_csv(failure: csv.ParseError) -> Mistake {
   Mistake { line: failure.line, message: "{failure.kind.message()}" }
-}
-
-// Two stray quotes, such as ditto marks, are valid CSV: they make one cell of all that's between
-// them. Where that has joined two rows into one, its cells hold a row's worth of commas, which a
-// cell that's only wrapped seldom does. A hidden row that's short of a cell gets past this, so
-// every other wrapped row is noted for a warning.
-fn may_hide_a_row(cells: [Text]) -> Bool {
-  cells.any(cell => cell.has('\n')) and cells.sum(cell => cell.count(",")) >= cells.size - 1
-}
-
-fn runaway_quote(line: Int) -> Mistake {
-  Mistake { line, message: "a quote runs on to a later line, and seems to hide a row" }
 }
 
 // Returns the names of the file's columns, which have each of `columns` once, and each of
@@ -179,7 +179,6 @@ fn read_header(edit reader: csv.Reader, columns: [Str], optional_columns: [Str])
     fail Mistakes { all }
   }
 
-  if may_hide_a_row(reader.row) { fail Mistakes { all: [runaway_quote(reader.line)] } }
   names
 }
 
