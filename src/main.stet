@@ -66,7 +66,7 @@ claim before Relay.deliver(_, _, to, _) { mailing.has_only_met_passing_faults(to
 // Nobody is mailed from a log with a row that's more than 12 hours over its slot.
 claim before Relay.deliver(_, _, _, _) {
   every program_log.parse(_, _) returned log {
-    every program in log.programs { program.is_believable() }
+    every program in log.contents { program.is_believable() }
   }
 }
 
@@ -85,7 +85,7 @@ claim before Relay.deliver(_, _, to, message) {
 }
 
 claim before mailing.write_message(_, own) {
-  any program_log.parse(_, _) returned log { own.is_whole(log.programs) }
+  any program_log.parse(_, _) returned log { own.is_whole(log.contents) }
 }
 
 // Before a report is printed or mailed, each slot is named by the log or warned of, and never both.
@@ -96,8 +96,8 @@ claim before warn_of_slot(_, _) { not print_reports called and not Relay.deliver
 spec fn is_every_slot_accounted_for() -> Bool {
   any Schedule.parse(_) returned slots {
     any program_log.parse(_, _) returned log {
-      every listed in slots.entries.values() {
-        program_log.names_slot(log.programs, listed) != warn_of_slot(entry: listed) called
+      every listed in slots.contents.entries.values() {
+        program_log.names_slot(log.contents, listed) != warn_of_slot(entry: listed) called
       }
     }
   }
@@ -127,16 +127,16 @@ fn read_day(log_file: cli.File, schedule_file: cli.File) -> Day {
   log_text = read_text(log_file)
   schedule_text = read_text(schedule_file)
   slots = Schedule.parse(schedule_text) catch e { fail stop_for(schedule_file, e) }
-  log = program_log.parse(log_text, slots) catch e { fail stop_for(log_file, e) }
-  if log.programs.is_empty() {
+  log = program_log.parse(log_text, slots.contents) catch e { fail stop_for(log_file, e) }
+  if log.contents.is_empty() {
     fail Stop { exit_code: exit_mistakes, messages: ["{log_file.text()}: there are no programs"] }
   }
 
   Day {
-    reports: report.by_producer(log.programs),
+    reports: report.by_producer(log.contents),
     wrapped_in_schedule: slots.wrapped_rows,
     wrapped_in_log: log.wrapped_rows,
-    unlogged_slots: program_log.unlogged_slots(log.programs, slots),
+    unlogged_slots: program_log.unlogged_slots(log.contents, slots.contents),
   }
 }
 
@@ -248,7 +248,7 @@ fn run(command: Command) -> u8 {
   // If `send` exits with 0, the relay accepted a report for everyone who was meant to get one.
   claim if succeeds and result == 0 and command is :send(_, _, options) {
     any program_log.parse(_, _) returned log {
-      every program in log.programs {
+      every program in log.contents {
         if is_chosen(program.producer, options.only) {
           any Relay.deliver(_, _, to, _) returned :sent { to.is_same_person(program.producer) }
         }

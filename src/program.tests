@@ -1,10 +1,9 @@
-import ./program_log
-import ./schedule { Schedule }
+import ./samples
 
 const slots = "slot,length,tolerance\nquiz,0:22:00,2\nday,24:00:00,0\nfilm,0:20:02.201,0"
 
 fn programs_in(rows: Str) -> List<Program> {
-  program_log.parse("program,producer,slot,part,in,out\n{rows}", Schedule.parse(slots)).programs
+  samples.programs_of("program,producer,slot,part,in,out\n{rows}", slots)
 }
 
 // Returns the mistakes in the rows, each with its line. The first row is on line 2.

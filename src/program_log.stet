@@ -3,41 +3,36 @@ import ./address { Address }
 import ./airing { Airing, Part, Span }
 import ./program { Program, are_all_complete, are_programs_of, assemble }
 import ./schedule { Schedule }
-import ./sheet { Row, Sheet, WrappedRow }
+import ./sheet { Parsed, Row, Sheet }
 import ./timecode { Label }
 import ./timing
 
-pub data ProgramLog { programs: List<Program>, wrapped_rows: List<WrappedRow> }
-
-// The log before its parts are put together.
-data Rows { airings: List<Airing>, wrapped_rows: List<WrappedRow> }
-
-pub fn parse(text: Str, slots: Schedule) -> ProgramLog {
+pub fn parse(text: Str, slots: Schedule) -> Parsed<List<Program>> {
   claim succeeds == has_only_complete_programs(text, slots)
   claim if succeeds {
-    parse_airings(text, slots) returns rows and are_programs_of(result.programs, rows.airings)
+    parse_airings(text, slots) returns rows and are_programs_of(result.contents, rows.contents)
   }
 
   claim if succeeds {
-    every program in result.programs { program.is_believable() }
+    every program in result.contents { program.is_believable() }
   }
 
-  Rows { airings, wrapped_rows } = parse_airings(text, slots)
-  ProgramLog { programs: assemble(airings), wrapped_rows }
+  Parsed { contents: airings, wrapped_rows } = parse_airings(text, slots)
+  Parsed { contents: assemble(airings), wrapped_rows }
 }
 
 pub spec fn has_only_complete_programs(text: Str, slots: Schedule) -> Bool {
-  parse_airings(text, slots) returns rows and are_all_complete(rows.airings)
+  parse_airings(text, slots) returns rows and are_all_complete(rows.contents)
 }
 
-fn parse_airings(text: Str, slots: Schedule) -> Rows {
+fn parse_airings(text: Str, slots: Schedule) -> Parsed<List<Airing>> {
   // Each row becomes one airing, in the same order.
   claim if succeeds {
-    result.airings.size == sheet.row_count(text) and are_first_rows(result.airings, text, slots)
+    result.contents.size == sheet.row_count(text) and are_first_rows(result.contents, text, slots)
   }
 
   claim if succeeds {
-    every aired in result.airings { aired.span.is_believable(aired.slot) }
+    every aired in result.contents { aired.span.is_believable(aired.slot) }
   }
 
   var log =
@@ -53,7 +48,7 @@ fn parse_airings(text: Str, slots: Schedule) -> Rows {
     airings.push(parse_airing(log.row(), log.line(), slots)) catch e { log.reject(e) }
   }
 
-  Rows { airings, wrapped_rows: log.wrapped_rows }
+  log.finish(airings)
 }
 
 // The slots that none of the programs is in, in the schedule's order.

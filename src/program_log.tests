@@ -1,11 +1,11 @@
 import random
 
 fn two_slots() -> Schedule {
-  Schedule.parse("slot,length,tolerance\nhour,1:00:00,1\nminute,0:01:00,0\n")
+  Schedule.parse("slot,length,tolerance\nhour,1:00:00,1\nminute,0:01:00,0\n").contents
 }
 
 fn parse_rows(rows: Str) -> List<Program> {
-  parse("program,producer,slot,in,out\n{rows}", two_slots()).programs
+  parse("program,producer,slot,in,out\n{rows}", two_slots()).contents
 }
 
 test "each program is checked against its own slot" {
@@ -78,7 +78,7 @@ test "each row becomes one program, whatever the order of the columns" (
     text.add("\n" + order.map(index => "\"{cells[index]}\"").join(","))
   }
 
-  expect parse(text, two_slots()).programs.map(cells_of)
+  expect parse(text, two_slots()).contents.map(cells_of)
     == entries.filter_map(entry => entry?.cells())
 }
 
@@ -115,7 +115,7 @@ test "a part is checked after the out point, and before the row's length" {
 test "the part column's heading and cells may have space around them, and a cell may be empty" {
   (cell, part) = each(("", ""), (" ", ""), ("\u{200b}", ""), (" 2 of 3\u{a0}", "2 of 3"))
   log = "program,producer,slot,in,out, Part\nA,ann@tv.example,hour,10:00:00;00,11:00:00;00,{cell}"
-  expect parse_airings(log, two_slots()).airings.map(aired => aired.part?.text() else "") == [part]
+  expect parse_airings(log, two_slots()).contents.map(aired => aired.part?.text() else "") == [part]
 }
 
 test "two part columns are a mistake, as two of any other column that's used are" {
@@ -197,5 +197,5 @@ test "other columns are still ignored, and so is any column beside a part column
     Quiz,ann@tv.example,hour,10:00:00;00,10:30:00;00,1 of 2,4 of 6
     Quiz,ann@tv.example,hour,10:35:00;02,11:05:00;02,2 of 2,4 of 6
     """
-  expect parse(each(drama, quiz), two_slots()).programs.map(own => own.frames()) == [107_892]
+  expect parse(each(drama, quiz), two_slots()).contents.map(own => own.frames()) == [107_892]
 }

@@ -1,6 +1,4 @@
-import ./program_log
 import ./samples
-import ./schedule { Schedule }
 
 test "each producer has one report, with their own programs in the log's order" {
   expect samples.reports()
@@ -116,8 +114,8 @@ fn report_in_parts() -> Report {
     The Match,cy@tv.example,22:55,1 of 2,22:55:00;02,23:55:00;02
     The Match,cy@tv.example,22:55,2 of 2,00:15:00;02,01:15:00;02
     """
-  slots = Schedule.parse("slot,length,tolerance\n22:55,1:00:00,5\n23:50,0:20:02.201,0")
-  by_producer(program_log.parse(log, slots).programs)[0]
+  slots = "slot,length,tolerance\n22:55,1:00:00,5\n23:50,0:20:02.201,0"
+  by_producer(samples.programs_of(log, slots))[0]
 }
 
 test "each part has a line below its program's, which goes by the exact sum" {
@@ -154,7 +152,7 @@ test "the HTML has the same part lines, and colors only a flagged program's own"
 
 test "1 of 1 is reported just as a row with no part is" {
   log = samples.log_csv.replace("\n", ",1 of 1\n").replace("out,1 of 1", "out,part")
-  reports = by_producer(program_log.parse(log, Schedule.parse(samples.schedule_csv)).programs)
+  reports = by_producer(samples.programs_of(log, samples.schedule_csv))
   expect reports.map(own => own.plain_text() + own.html().text())
     == samples.reports().map(own => own.plain_text() + own.html().text())
 }

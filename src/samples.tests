@@ -1,4 +1,5 @@
 // The example day, which several modules' tests share.
+import ./program { Program }
 import ./program_log
 import ./report { Report }
 import ./schedule { Schedule }
@@ -10,11 +11,12 @@ pub const schedule_csv: Str = embed "../example/schedule.csv"
 pub const log_in_parts_csv: Str = embed "../example/log_in_parts.csv"
 pub const schedule_in_parts_csv: Str = embed "../example/schedule_in_parts.csv"
 
+pub fn programs_of(log: Str, slots: Str) -> List<Program> {
+  program_log.parse(log, Schedule.parse(slots).contents).contents
+}
+
 // Returns the reports for ann, bob and cy.
 pub fn reports() -> List<Report> {
-  log = program_log.parse(log_csv, Schedule.parse(schedule_csv)) catch _ {
-    panic("the example has no mistakes")
-  }
-
-  report.by_producer(log.programs)
+  programs = programs_of(log_csv, schedule_csv) catch _ { panic("the example has no mistakes") }
+  report.by_producer(programs)
 }

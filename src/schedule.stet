@@ -1,21 +1,19 @@
 // The slot schedule: a CSV file with the columns slot, length and tolerance.
-import ./sheet { Row, Sheet, WrappedRow }
+import ./sheet { Parsed, Row, Sheet }
 import ./timing { Slot }
 
 // A slot, and the line of the file that it's on.
 pub data Entry { slot: Slot, line: Int }
 
 // The entries are in the file's order.
-pub type Schedule {
-  pub readonly entries: Map<Text, Entry>,
-  pub readonly wrapped_rows: List<WrappedRow>,
-}
+pub type Schedule { pub readonly entries: Map<Text, Entry> }
   claim every name, entry in @entries { entry.slot.name == name }
 
-pub fn Schedule.parse(text: Str) -> Schedule {
+pub fn Schedule.parse(text: Str) -> Parsed<Schedule> {
   // Each row becomes one slot.
   claim if succeeds {
-    result.entries.size == sheet.row_count(text) and are_first_rows(result.entries, text)
+    result.contents.entries.size == sheet.row_count(text)
+      and are_first_rows(result.contents.entries, text)
   }
 
   var file = Sheet.open(text, ["slot", "length", "tolerance"])
@@ -35,7 +33,7 @@ pub fn Schedule.parse(text: Str) -> Schedule {
     }
   }
 
-  Schedule { entries, wrapped_rows: file.wrapped_rows }
+  file.finish(Schedule { entries })
 }
 
 // The slots are those of the file's first rows, each under its own name.

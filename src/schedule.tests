@@ -9,7 +9,7 @@ fn mistakes_in(text: Str) -> List<Text> {
 test "columns are found by name, as a spreadsheet saves them" {
   schedule = Schedule.parse(
     "\u{feff}Tolerance,Note, Slot ,Length\r\n0.5,live,\"Six, late\", 0:29:30 \r\n,,,\r\n"
-  )
+  ).contents
   expect schedule.find("Six, late") == Slot { name: "Six, late", length: 1_770_000, tolerance: 500 }
   expect schedule.find("Six") is none
 }
@@ -43,7 +43,7 @@ test "broken CSV is reported after the mistakes above it" {
 test "a blank row is ignored wherever it is, and however many cells it has" {
   blank = each("", " ", "\u{a0}", ",", ",,", " , ,\t, ,")
   text = "{blank}\nslot,length,tolerance\n{blank}\nA,0:30:00,2\n{blank}\n"
-  expect Schedule.parse(text).entries.keys() == ["A"]
+  expect Schedule.parse(text).contents.entries.keys() == ["A"]
   expect mistakes_in("{text}B,0:30:00,") == ["6: tolerance is empty"]
 }
 
@@ -54,7 +54,7 @@ test "a heading may be repeated only if its column isn't used" {
 }
 
 test "any space around a heading or a cell is ignored" {
-  schedule = Schedule.parse("slot\u{a0},length,tolerance\n\u{a0}A\u{a0},0:30:00,2")
+  schedule = Schedule.parse("slot\u{a0},length,tolerance\n\u{a0}A\u{a0},0:30:00,2").contents
   expect schedule.find("A") is not none
 }
 

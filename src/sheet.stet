@@ -12,6 +12,10 @@ pub data BadRow { message: Text }
 // joined.
 pub data WrappedRow { first_line: Int, last_line: Int }
 
+// What was made of a whole file that has no mistakes. `wrapped_rows` may have the header, but no
+// blank row.
+pub data Parsed<T> { contents: T, wrapped_rows: List<WrappedRow> }
+
 // `names` has the name of each cell's column.
 pub type Row { names: [Text], cells: [Text] }
 
@@ -59,13 +63,12 @@ fn Row.trimmed(self, column: Str) -> Str {
   unicode.trim(@cells[index])
 }
 
-// A file that's being read. `rows_read` doesn't count the header or blank rows. `wrapped_rows` may
-// have the header, but no blank row.
+// A file that's being read. `rows_read` doesn't count the header or blank rows.
 pub type Sheet {
   pub readonly text: Str,
   pub readonly rows_read: Int = 0,
   pub readonly mistakes: List<Mistake> = [],
-  pub readonly wrapped_rows: List<WrappedRow> = [],
+  wrapped_rows: List<WrappedRow> = [],
   reader: csv.Reader,
   names: List<Text>,
 }
@@ -125,6 +128,10 @@ pub fn Sheet.line(self) -> Int { @reader.line }
 // Notes a mistake in the current row.
 pub fn Sheet.reject(edit self, bad: BadRow) {
   @mistakes.push(Mistake { line: @reader.line, message: bad.message })
+}
+
+pub fn Sheet.finish<T>(take self, take contents: T) -> Parsed<T> {
+  Parsed { contents, wrapped_rows: @wrapped_rows }
 }
 
 // Two stray quotes, such as ditto marks, are valid CSV: they make one cell of all that's between
