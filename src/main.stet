@@ -4,12 +4,13 @@ import settings
 import sockets
 import ./address { Address }
 import ./mailing { Patience, Retries }
-import ./notice { complain }
+import ./notice { Warning, complain }
+import ./program { Program }
 import ./program_log
 import ./relay { Login, Relay, Security }
 import ./report { Report }
 import ./schedule { Schedule }
-import ./sheet { WrappedRow }
+import ./sheet { Parsed }
 
 // Checks each program's real length against its slot, and mails each producer a report.
 type Command =
@@ -91,13 +92,13 @@ claim before mailing.write_message(_, own) {
 // Before a report is printed or mailed, each slot is named by the log or warned of, and never both.
 claim before print_reports(_) { is_every_slot_accounted_for() }
 claim before Relay.deliver(_, _, _, _) { is_every_slot_accounted_for() }
-claim before warn_of_slot(_, _) { not print_reports called and not Relay.deliver called }
+claim before notice.warn(_, _, _) { not print_reports called and not Relay.deliver called }
 
 spec fn is_every_slot_accounted_for() -> Bool {
   any Schedule.parse(_) returned slots {
     any program_log.parse(_, _) returned log {
       every listed in slots.contents.entries.values() {
-        program_log.names_slot(log.contents, listed) != warn_of_slot(entry: listed) called
+        program_log.names_slot(log.contents, listed) != notice.warn(:unlogged_slot(listed)) called
       }
     }
   }
@@ -110,16 +111,11 @@ fn read_text(file: cli.File) -> Text {
 }
 
 fn stop_for(file: cli.File, mistakes: sheet.Mistakes) -> Stop {
-  messages = mistakes.all.map(mistake => "{file.text()}:{mistake.line}: {mistake.message}")
+  messages = mistakes.all.map(mistake => notice.describe_mistake(file, mistake))
   Stop { exit_code: exit_mistakes, messages }
 }
 
-data Day {
-  reports: List<Report>,
-  wrapped_in_schedule: List<WrappedRow>,
-  wrapped_in_log: List<WrappedRow>,
-  unlogged_slots: List<schedule.Entry>,
-}
+data Day { reports: List<Report>, warnings: List<Warning> }
 
 fn read_day(log_file: cli.File, schedule_file: cli.File) -> Day {
   claim if succeeds { report.is_one_each(result.reports) }
@@ -132,35 +128,25 @@ fn read_day(log_file: cli.File, schedule_file: cli.File) -> Day {
     fail Stop { exit_code: exit_mistakes, messages: ["{log_file.text()}: there are no programs"] }
   }
 
-  Day {
-    reports: report.by_producer(log.contents),
-    wrapped_in_schedule: slots.wrapped_rows,
-    wrapped_in_log: log.wrapped_rows,
-    unlogged_slots: program_log.unlogged_slots(log.contents, slots.contents),
+  Day { reports: report.by_producer(log.contents), warnings: find_warnings(log, slots) }
+}
+
+// They're in the order in which they're printed.
+fn find_warnings(log: Parsed<List<Program>>, slots: Parsed<Schedule>) -> List<Warning> {
+  claim every listed in slots.contents.entries.values() {
+    result.has(:unlogged_slot(listed)) != program_log.names_slot(log.contents, listed)
   }
+
+  unlogged = program_log.unlogged_slots(log.contents, slots.contents)
+  slots.wrapped_rows.map(row => Warning.wrapped_in_schedule(row))
+    + log.wrapped_rows.map(row => Warning.wrapped_in_log(row))
+    + unlogged.map(entry => Warning.unlogged_slot(entry))
 }
 
-fn warn(log_file: cli.File, schedule_file: cli.File, day: Day) {
-  for row in day.wrapped_in_schedule { warn_of_quote(schedule_file, row) }
-  for row in day.wrapped_in_log { warn_of_quote(log_file, row) }
-  warn_of_unlogged(schedule_file, day.unlogged_slots)
-}
+fn print_warnings(warnings: [Warning], log_file: cli.File, schedule_file: cli.File) {
+  claim every listed: Warning { warnings.has(listed) == notice.warn(listed) called }
 
-fn warn_of_quote(file: cli.File, row: WrappedRow) {
-  place = "{file.text()}:{row.first_line}"
-  complain("{place}: warning: a quote runs on to line {row.last_line}, and may hide a row")
-}
-
-// A program may really have been dropped, so this doesn't stop the run.
-fn warn_of_unlogged(schedule_file: cli.File, unlogged: [schedule.Entry]) {
-  claim every listed: schedule.Entry { unlogged.has(listed) == warn_of_slot(entry: listed) called }
-
-  for entry in unlogged { warn_of_slot(schedule_file, entry) }
-}
-
-fn warn_of_slot(schedule_file: cli.File, entry: schedule.Entry) {
-  place = "{schedule_file.text()}:{entry.line}"
-  complain("{place}: warning: no program is logged for slot \"{entry.slot.name}\"")
+  for warning in warnings { notice.warn(warning, log_file, schedule_file) }
 }
 
 fn print_reports(reports: [Report]) {
@@ -237,7 +223,7 @@ fn run(command: Command) -> u8 {
   }
 
   // A run that stops, with 1 or 2, gives no warnings.
-  claim if fails { warn_of_slot never called and warn_of_quote never called }
+  claim if fails { notice.warn never called }
 
   // `send` prints nothing but the lines for reports that the relay accepted.
   claim before Console.print(line) {
@@ -259,7 +245,7 @@ fn run(command: Command) -> u8 {
   match command {
     :check(log_file, schedule_file) => {
       day = read_day(log_file, schedule_file)
-      warn(log_file, schedule_file, day)
+      print_warnings(day.warnings, log_file, schedule_file)
       print_reports(day.reports)
       0
     }
@@ -269,7 +255,7 @@ fn run(command: Command) -> u8 {
       login = read_login(options.user)
       via = Relay { peer: options.relay, security: options.security, login }
       patience = Patience { retries: options.retries, wait: Duration.from_seconds(options.wait) }
-      warn(log_file, schedule_file, day)
+      print_warnings(day.warnings, log_file, schedule_file)
 
       // A signal cancels the sending, which then says what became of each report before it ends.
       (exit_code, received) = sockets.until_signal(
