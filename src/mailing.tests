@@ -1,5 +1,6 @@
 import fake_net
 import system { FakeStdout }
+import ./helpers { address_of }
 import ./samples
 import ./scripted_relay { Quirk, Reaction, ScriptedRelay, Treatment, local_relay }
 
@@ -16,7 +17,7 @@ Screen is Console, Log {
 with fake_net, Console, Log = Screen {}, Stdout = FakeStdout.new()
 
 fn send_example_day(retries: Retries = 0) -> List<Outcome> {
-  sender = Address.read("desk@tv.example") else panic("that's an address")
+  sender = address_of("desk@tv.example")
   send_all(local_relay(), sender, samples.reports(), Patience { retries, wait: 30s })
 }
 
@@ -103,7 +104,7 @@ test "any title, and any address that's accepted, makes a plain ASCII message" (
     "a@localhost",
     "a@{"x".repeat(60)}.example",
   )
-  sender = Address.read(odd) else panic("that's an address")
+  sender = address_of(odd)
   var own = Report { ..samples.reports()[0], producer: sender }
   own.programs[0].title = title
   message = write_message(sender, own)

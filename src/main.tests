@@ -6,6 +6,7 @@ import server/scenarios {
 import fake_net
 import system { FakeLog, FakeStdout }
 import unix
+import ./helpers { address_of }
 import ./samples
 import ./scripted_relay { Quirk, ScriptedRelay, Treatment, local_relay }
 
@@ -566,7 +567,7 @@ test "however the relay treats each producer, the operator is told just that"
     quirks: treatments.filter_map(((to, treatment, _)) => treatment.quirk(to)),
   }
 
-  from = Address.read("desk@tv.example") else panic("that's an address")
+  from = address_of("desk@tv.example")
   patience = Patience { retries: 0, wait: 30s }
   exit_code = server.serve(() => send_reports(local_relay(), from, samples.reports(), patience))
 
@@ -617,7 +618,7 @@ test "wherever the disk fills up, each producer gets one whole line, and the mai
     quirks: [Quirk { at: "RCPT TO:<bob@", reaction: :answer(bobs_answer), connection: 2 }],
   }
 
-  from = Address.read("desk@tv.example") else panic("that's an address")
+  from = address_of("desk@tv.example")
   patience = Patience { retries: 1, wait: 0s }
   _ = server.serve(() => send_reports(local_relay(), from, samples.reports(), patience))
   is_refused = bobs_answer == "550 no"

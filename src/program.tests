@@ -1,18 +1,10 @@
-import ./samples
+import ./helpers { mistakes_in, programs_of }
 
 const slots = "slot,length,tolerance\nquiz,0:22:00,2\nday,24:00:00,0\nfilm,0:20:02.201,0"
 
+// The first row is on line 2.
 fn programs_in(rows: Str) -> List<Program> {
-  samples.programs_of("program,producer,slot,part,in,out\n{rows}", slots)
-}
-
-// Returns the mistakes in the rows, each with its line. The first row is on line 2.
-fn mistakes_in(rows: Str) -> List<Text> {
-  _ = programs_in(rows) catch e {
-    return e.all.map(mistake => "{mistake.line}: {mistake.message}")
-  }
-
-  []
+  programs_of("program,producer,slot,part,in,out\n{rows}", slots)
 }
 
 fn Program.outline(self) -> Text {
@@ -84,7 +76,7 @@ test "a program shows only the first kind of mistake that applies, at its topmos
     "Quiz,{name}@tv.example,quiz,{part else ""},20:00:00;00,20:07:30;00"
   })
 
-  expect mistakes_in(rows.join("\n")) == [mistake]
+  expect mistakes_in(() => programs_in(rows.join("\n"))) == [mistake]
 }
 
 test "parts whose numbers are swapped are out of order" {
@@ -92,7 +84,8 @@ test "parts whose numbers are swapped are out of order" {
     Quiz,ann@tv.example,quiz,2 of 2,20:00:00;00,20:07:30;00
     Quiz,ann@tv.example,quiz,1 of 2,20:10:00;00,20:17:00;02
     """
-  expect mistakes_in(rows) == ["2: this part overlaps another, or is out of order"]
+  expect mistakes_in(() => programs_in(rows))
+    == ["2: this part overlaps another, or is out of order"]
 }
 
 test "a break may last from nothing to 12 hours, and the whole up to a frame short of a day" {
@@ -110,7 +103,7 @@ test "a break may last from nothing to 12 hours, and the whole up to a frame sho
     Feed,cy@tv.example,day,1 of 2,01:00:00;00,02:00:00;00
     Feed,cy@tv.example,day,2 of 2,{in_point},{out_point}
     """
-  expect mistakes_in(rows)
+  expect mistakes_in(() => programs_in(rows))
     == if is_accepted { [] } else { ["3: this part overlaps another, or is out of order"] }
 }
 
@@ -120,7 +113,8 @@ test "mistakes between parts are in line order, and wait until no row has one of
     B,ann@tv.example,quiz,1 of 2,20:00:00;00,20:07:30;00
     A,ann@tv.example,quiz,1 of 2,20:00:00;00,20:07:30;00
     """
-  expect mistakes_in(rows) == ["3: part 2 of 2 is missing", "4: this part repeats line 2"]
-  expect mistakes_in("{rows}\nC,ann,quiz,,20:00:00;00,20:07:30;00")
+  expect mistakes_in(() => programs_in(rows))
+    == ["3: part 2 of 2 is missing", "4: this part repeats line 2"]
+  expect mistakes_in(() => programs_in("{rows}\nC,ann,quiz,,20:00:00;00,20:07:30;00"))
     == [`5: producer "ann" isn't a mail address`]
 }

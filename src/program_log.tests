@@ -1,4 +1,5 @@
 import random
+import ./helpers { mistakes_in }
 
 fn two_slots() -> Schedule {
   Schedule.parse("slot,length,tolerance\nhour,1:00:00,1\nminute,0:01:00,0\n").contents
@@ -30,12 +31,7 @@ test "every bad row is reported, with its line" {
     F,ann@tv.example,hour,11:00:00;00,10:00:00;00
     G,ann,hour,11:00:00;00,10:00:00;00
     """
-  var found = List<Text>()
-  _ = parse_rows(rows) catch e {
-    found = e.all.map(mistake => "{mistake.line}: {mistake.message}")
-  }
-
-  expect found == [
+  expect mistakes_in(() => parse_rows(rows)) == [
     `2: in "10:01:00;00" names a frame that drop-frame timecode skips`,
     `3: out "10:59:00;01" names a frame that drop-frame timecode skips`,
     `5: in "10:00:00:00" isn't a drop-frame label, which is written HH:MM:SS;FF`,
@@ -87,15 +83,6 @@ test "a repeat showing is a program of its own, even if its whole row is the sam
   expect programs.size == 300 and programs.all(program => program == programs[0])
 }
 
-// Returns the log's mistakes, each with its line.
-fn mistakes_in(log: Str) -> List<Text> {
-  _ = parse(log, two_slots()) catch e {
-    return e.all.map(mistake => "{mistake.line}: {mistake.message}")
-  }
-
-  []
-}
-
 test "a part is checked after the out point, and before the row's length" {
   log = """
     part,program,producer,slot,in,out
@@ -104,7 +91,7 @@ test "a part is checked after the out point, and before the row's length" {
     0 of 1,C,ann@tv.example,hour,11:00:00;00,10:00:00;00
     1 of 1,D,ann@tv.example,hour,11:00:00;00,10:00:00;00
     """
-  expect mistakes_in(log) == [
+  expect mistakes_in(() => parse(log, two_slots())) == [
     `2: part "2/3" isn't a part, such as 2 of 3`,
     `3: out "11:01:00;00" names a frame that drop-frame timecode skips`,
     `4: part "0 of 1" isn't a part, such as 2 of 3`,
@@ -119,8 +106,9 @@ test "the part column's heading and cells may have space around them, and a cell
 }
 
 test "two part columns are a mistake, as two of any other column that's used are" {
-  repeated = mistakes_in("program,producer,slot,in,out,part,PART")
-  expect repeated.size == 1 and repeated == mistakes_in("program,producer,slot,in,out,out")
+  repeated = mistakes_in(() => parse("program,producer,slot,in,out,part,PART", two_slots()))
+  expect repeated.size == 1
+    and repeated == mistakes_in(() => parse("program,producer,slot,in,out,out", two_slots()))
 }
 
 // Headings other than `part` itself.
@@ -172,7 +160,8 @@ test "a row is refused exactly when it gives a part that would otherwise be igno
     }
   }
 
-  expect mistakes_in("{headings.join(",")}\n{cells.join(",")}") == expected
+  expect mistakes_in(() => parse("{headings.join(",")}\n{cells.join(",")}", two_slots()))
+    == expected
 }
 
 test "a part with no column of its own is judged where a row's part is" {
@@ -181,7 +170,7 @@ test "a part with no column of its own is judged where a row's part is" {
     1 of 2,A,ann@tv.example,hour,10:00:00;00,11:01:00;00
     2 of 2,A,ann@tv.example,hour,11:00:00;00,10:00:00;00
     """
-  expect mistakes_in(log) == [
+  expect mistakes_in(() => parse(log, two_slots())) == [
     `2: out "11:01:00;00" names a frame that drop-frame timecode skips`,
     `3: "2 of 2" looks like a part, but no column is headed "part"`,
   ]

@@ -1,14 +1,13 @@
 import fake_net
 import test_peers
+import ./helpers { address_of }
 import ./outcome { Fault }
 import ./scripted_relay { Quirk, Reaction, ScriptedRelay, local_relay }
 
 with fake_net
 
-fn deliver_to_ann(relay: Relay) -> Outcome {
-  sender = Address.read("desk@tv.example") else panic("that's an address")
-  ann = Address.read("ann@tv.example") else panic("that's an address")
-  relay.deliver(sender, ann, "Subject: hi\r\n\r\n.\r\nbye\r\n")
+fn deliver_to_ann(relay: Relay, message: Str = "Subject: hi\r\n\r\n.\r\nbye\r\n") -> Outcome {
+  relay.deliver(address_of("desk@tv.example"), address_of("ann@tv.example"), message)
 }
 
 fn outcome_with(at: Str, reaction: Reaction) -> Outcome {
@@ -138,7 +137,7 @@ test "a 5xx to EHLO is final, unless the relay goes on to answer HELO" {
 }
 
 test "a sender whose domain isn't a host name can still greet the relay" {
-  sender = Address.read("desk@tv_desk.example") else panic("that's an address")
+  sender = address_of("desk@tv_desk.example")
   var server = ScriptedRelay {}
   expect server.serve(() => local_relay().deliver(sender, sender, "hi\r\n")) == :sent
   expect server.commands[0] == "EHLO [127.0.0.1]"
@@ -385,12 +384,11 @@ fn message_of_size(size: Int) -> Text {
 }
 
 fn outcome_of_cut_off(size: Int, words: Str, ending: test_peers.Action) -> Outcome {
-  ann = Address.read("ann@tv.example") else panic("that's an address")
   var server = ScriptedRelay {
     quirks: [Quirk { at: "DATA", reaction: :cut_off(500, words, ending) }],
   }
 
-  server.serve(() => local_relay().deliver(ann, ann, message_of_size(size)))
+  server.serve(() => deliver_to_ann(local_relay(), message_of_size(size)))
 }
 
 // With `:wake`, the relay neither reads nor hangs up.
@@ -424,9 +422,8 @@ test "a message whose end was never written isn't sent, even if the relay says s
 }
 
 test "a run that's interrupted partway through a message hasn't sent it" {
-  ann = Address.read("ann@tv.example") else panic("that's an address")
   var server = ScriptedRelay { quirks: [Quirk { at: "DATA", reaction: :cut_off(500, "", :wake) }] }
   message = message_of_size(300_000)
-  expect server.serve(() => tasks.limit_waits(10s, () => local_relay().deliver(ann, ann, message)))
+  expect server.serve(() => tasks.limit_waits(10s, () => deliver_to_ann(local_relay(), message)))
     == :not_sent("the run was interrupted", :final)
 }

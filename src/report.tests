@@ -1,3 +1,4 @@
+import ./helpers { programs_of }
 import ./samples
 
 test "each producer has one report, with their own programs in the log's order" {
@@ -115,7 +116,7 @@ fn report_in_parts() -> Report {
     The Match,cy@tv.example,22:55,2 of 2,00:15:00;02,01:15:00;02
     """
   slots = "slot,length,tolerance\n22:55,1:00:00,5\n23:50,0:20:02.201,0"
-  by_producer(samples.programs_of(log, slots))[0]
+  by_producer(programs_of(log, slots))[0]
 }
 
 test "each part has a line below its program's, which goes by the exact sum" {
@@ -152,7 +153,7 @@ test "the HTML has the same part lines, and colors only a flagged program's own"
 
 test "1 of 1 is reported just as a row with no part is" {
   log = samples.log_csv.replace("\n", ",1 of 1\n").replace("out,1 of 1", "out,part")
-  reports = by_producer(samples.programs_of(log, samples.schedule_csv))
+  reports = by_producer(programs_of(log, samples.schedule_csv))
   expect reports.map(own => own.plain_text() + own.html().text())
     == samples.reports().map(own => own.plain_text() + own.html().text())
 }
