@@ -2,7 +2,9 @@ import fake_net
 import system { FakeStdout }
 import ./helpers { address_of }
 import ./samples
-import ./scripted_relay { Quirk, Reaction, ScriptedRelay, Treatment, local_relay }
+import ./scripted_relay {
+  Quirk, ScriptedRelay, Treatment, each_treatment_of_a_producer, local_relay, relay_with,
+}
 
 // Standard output and standard error together, as the operator sees them.
 shared type Screen { lines: List<Text> = [] }
@@ -15,6 +17,8 @@ Screen is Console, Log {
 }
 
 with fake_net, Console, Log = Screen {}, Stdout = FakeStdout.new()
+
+const producers: List<Text> = ["ann@tv.example", "bob@tv.example", "cy@tv.example"]
 
 fn send_example_day(retries: Retries = 0) -> List<Outcome> {
   sender = address_of("desk@tv.example")
@@ -49,24 +53,16 @@ test "an unusable relay is tried only once, and the reports that are left share 
 }
 
 test "however the relay treats each producer, nobody is mailed twice and each outcome is true" {
-  treatments = [
-    ("ann@tv.example", each(Treatment.all)),
-    ("bob@tv.example", each(Treatment.all)),
-    ("cy@tv.example", each(Treatment.all)),
-  ]
-  var server = ScriptedRelay {
-    quirks: treatments.filter_map(((to, treatment)) => treatment.quirk(to)),
-  }
-
+  treatments = producers.map(_ => each_treatment_of_a_producer())
+  var server = relay_with(treatments)
   outcomes = server.serve(() => send_example_day())
-  for index, (to, treatment) in treatments {
-    copies = server.received.count(message => message.to == to)
-    match treatment {
-      :accept => expect outcomes[index] is :sent and copies == 1
-      :refuse_address | :drop_at_address =>
-        expect outcomes[index] is :not_sent(_, _) and copies == 0
-      :refuse_message => expect outcomes[index] is :not_sent(_, _) and copies == 1
-      :drop_message | :ignore_message => expect outcomes[index] is :unconfirmed(_) and copies == 1
+  for index, treatment in treatments {
+    copies = server.received.count(message => message.to == producers[index])
+    expect copies == if treatment.reads_the_message() { 1 } else { 0 }
+    match treatment.fate {
+      :sent => expect outcomes[index] is :sent
+      :not_sent => expect outcomes[index] is :not_sent(_, _)
+      :unconfirmed => expect outcomes[index] is :unconfirmed(_)
     }
   }
 }
@@ -111,62 +107,31 @@ test "any title, and any address that's accepted, makes a plain ASCII message" (
   expect message.is_ascii() and message.lines().all(line => line.size <= 998)
 }
 
-// What the relay does with one connection, and what the ticket on retries makes of that.
-table Session | at: Str | reaction: Reaction | result: Str | stops_round: Bool
-    | deserves_retry: Bool {
-  accepts         | "QUIT"     | :hang_up               | "sent"           | false | false
-  is_busy         | "greeting" | :answer("421 busy")    | "not sent"       | true  | true
-  is_silent       | "greeting" | :stall                 | "not sent"       | true  | true
-  turns_away      | "greeting" | :answer("554 go away") | "not sent"       | true  | false
-  drops_hello     | "EHLO"     | :hang_up               | "not sent"       | true  | true
-  garbles_hello   | "EHLO"     | :answer("what?")       | "not sent"       | true  | false
-  drops_sender    | "MAIL"     | :reset                 | "not sent"       | false | true
-  defers_address  | "RCPT"     | :answer("450 later")   | "not sent"       | false | true
-  refuses_address | "RCPT"     | :answer("550 no")      | "not sent"       | false | false
-  stalls_at_data  | "DATA"     | :stall                 | "not sent"       | false | true
-  defers_message  | "."        | :answer("451 later")   | "not sent"       | false | true
-  refuses_message | "."        | :answer("554 spam")    | "not sent"       | false | false
-  drops_message   | "."        | :hang_up               | "may or may not" | false | false
-  ignores_message | "."        | :stall                 | "may or may not" | false | false
-}
-
-// The relay accepts the mail on any connection after these.
-fn relay_with(sessions: [Session]) -> ScriptedRelay {
-  var server = ScriptedRelay {}
-  for index, session in sessions {
-    server.quirks.push(Quirk { at: session.at, reaction: session.reaction, connection: index + 1 })
-  }
-
-  server
-}
-
 // Returns what the operator is told, in order.
 fn send_with_retries(retries: Retries) -> List<Text> {
   _ = send_example_day(retries)
   Console.lines
 }
 
-const producers: List<Text> = ["ann@tv.example", "bob@tv.example", "cy@tv.example"]
-
-// A plain model, from the ticket's words. Returns how each line starts, and the number of
-// connections.
-fn model_of_rounds(sessions: [Session], retries: Int) -> (List<Text>, Int) {
+// A plain model, from README.md's "Trying again" and NOTES.md. Returns how each line starts, and
+// the number of connections.
+fn model_of_rounds(treatments: [Treatment], retries: Int) -> (List<Text>, Int) {
   var lines = List<Text>(), connections = 0, due = producers, retry = 0
   loop {
-    var again = List<Text>(), stopper: Session? = none
+    var again = List<Text>(), stopper: Treatment? = none
     for to in due {
       var line = "{to}: not sent: the relay wasn't tried again"
-      session = stopper else sessions.get(connections) else Session.accepts
+      treatment = stopper else treatments.get(connections) else Treatment.accepts
       if stopper is none {
         connections += 1
-        line = "{to}: {session.result}"
-        if session.reaction is :answer(text) and text != "what?" {
+        line = "{to}: {treatment.fate.words}"
+        if treatment.fate is :not_sent and treatment.reaction is :answer(text) and text != "what?" {
           line.add(": the relay answered {text}")
         }
       }
 
-      if session.stops_round { stopper = session }
-      if session.deserves_retry and retry < retries { again.push(to) } else { lines.push(line) }
+      if treatment.stops_round { stopper = treatment }
+      if treatment.deserves_retry and retry < retries { again.push(to) } else { lines.push(line) }
     }
 
     if again.is_empty() { return (lines, connections) }
@@ -177,28 +142,28 @@ fn model_of_rounds(sessions: [Session], retries: Int) -> (List<Text>, Int) {
   }
 }
 
-fn expect_rounds_as_in_model(sessions: [Session], retries: Retries) {
-  var server = relay_with(sessions)
+fn expect_rounds_as_in_model(treatments: [Treatment], retries: Retries) {
+  var server = relay_with(treatments)
   lines = server.serve(() => send_with_retries(retries))
-  (starts, connections) = model_of_rounds(sessions, retries)
+  (starts, connections) = model_of_rounds(treatments, retries)
   expect lines.size == starts.size and server.connections == connections
   for index, line in lines { expect line.starts_with(starts[index]) }
 }
 
-test "the rounds go as in the model, for every pair of sessions" {
-  expect_rounds_as_in_model([each(Session.all), each(Session.all)], each(0, 1))
+test "the rounds go as in the model, for every pair of treatments" {
+  expect_rounds_as_in_model([each(Treatment.all), each(Treatment.all)], each(0, 1))
 }
 
 test "the rounds go as in the model, however the relay treats each connection" (
-  sessions: List<Session>,
+  treatments: List<Treatment>,
   retries: Retries,
 ) {
-  expect_rounds_as_in_model(sessions, retries)
+  expect_rounds_as_in_model(treatments, retries)
 }
 
 test "a report that never gets through is tried once in each round" {
   retries = each(0, 1, 2, 3, 4, 5)
-  var server = relay_with(List.filled(30, Session.defers_message))
+  var server = relay_with(List.filled(30, Treatment.defers_message))
   _ = server.serve(() => send_with_retries(retries))
   for to in producers {
     expect server.received.count(message => message.to == to) == retries + 1
@@ -253,11 +218,11 @@ test "an interrupted round names the waiting reports, and announces no retry" {
 }
 
 test "whenever the rounds are interrupted, each producer gets one line and at most one copy" (
-  sessions: List<Session>,
+  treatments: List<Treatment>,
   retries: Retries,
   seconds: u8,
 ) {
-  var server = relay_with(sessions)
+  var server = relay_with(treatments)
   lines = server.serve(
     () => tasks.limit_waits(Duration.from_seconds(seconds), () => send_with_retries(retries))
   )
@@ -265,7 +230,7 @@ test "whenever the rounds are interrupted, each producer gets one line and at mo
     [line] = lines.filter(line => line.starts_with(to)) else panic("there isn't just one")
     copies = server.received.count(message => {
       message.to == to
-        and sessions.get(message.connection - 1) is not some(:defers_message | :refuses_message)
+        and treatments.get(message.connection - 1) is not some(:defers_message | :refuses_message)
     })
 
     expect copies <= 1

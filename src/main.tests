@@ -8,7 +8,9 @@ import system { FakeLog, FakeStdout }
 import unix
 import ./helpers { address_of }
 import ./samples
-import ./scripted_relay { Quirk, ScriptedRelay, Treatment, local_relay }
+import ./scripted_relay {
+  Quirk, ScriptedRelay, each_treatment_of_a_producer, local_relay, relay_with,
+}
 
 // The machine has these two files, named "log" and "slots", and a mail relay named "smtp".
 fn with_files(log: [u8], slots: [u8], scene: fn()) {
@@ -558,27 +560,22 @@ test "a report that the relay never confirms isn't called sent or tried again, a
 
 test "however the relay treats each producer, the operator is told just that"
     with fake_net, Log = FakeLog.new(), Stdout, Console = FakeStdout.new() {
-  treatments = [
-    ("ann@tv.example", each(Treatment.all), "1 of 2 programs flagged"),
-    ("bob@tv.example", each(Treatment.all), "1 of 1 program flagged"),
-    ("cy@tv.example", each(Treatment.all), "0 of 1 program flagged"),
-  ]
-  var server = ScriptedRelay {
-    quirks: treatments.filter_map(((to, treatment, _)) => treatment.quirk(to)),
-  }
-
+  treatments = List.filled_by(3, _ => each_treatment_of_a_producer())
+  var server = relay_with(treatments)
   from = address_of("desk@tv.example")
   patience = Patience { retries: 0, wait: 30s }
   exit_code = server.serve(() => send_reports(local_relay(), from, samples.reports(), patience))
 
+  producers = [
+    ("ann@tv.example", "1 of 2 programs flagged"),
+    ("bob@tv.example", "1 of 1 program flagged"),
+    ("cy@tv.example", "0 of 1 program flagged"),
+  ]
   var printed = "", complaints = List<Text>()
-  for (to, treatment, summary) in treatments {
-    match treatment {
-      :accept => printed.add("{to}: sent, {summary}\n")
-      :refuse_address | :drop_at_address | :refuse_message =>
-        complaints.push("runtimes: {to}: not sent: ")
-      :drop_message | :ignore_message =>
-        complaints.push("runtimes: {to}: may or may not have been sent: ")
+  for index, (to, summary) in producers {
+    match treatments[index].fate {
+      :sent => printed.add("{to}: sent, {summary}\n")
+      fate => complaints.push("runtimes: {to}: {fate.words}: ")
     }
   }
 

@@ -15,7 +15,7 @@ pub type Reaction =
   | reset
   | stall
 
-// `at` is the start of a command, "greeting", or ". ADDRESS" for the end of a message to ADDRESS.
+// `at` is the start of a command, "greeting", or "." for the end of a message.
 // With a `connection`, counted from 1, it only applies to that one.
 pub data Quirk { at: Text, reaction: Reaction, connection: Int? = none }
 
@@ -23,24 +23,50 @@ fn Quirk.gives_usual_answer(self) -> Bool {
   @reaction is :delay(_) | :trickle(_) | :cut_off(_, _, _)
 }
 
-// What the relay does about one producer.
-pub type Treatment =
-  | accept
-  | refuse_address
-  | drop_at_address
-  | refuse_message
-  | drop_message
-  | ignore_message
+// What became of a report, and the operator's words for that.
+pub table Fate | words: Str {
+  sent         | "sent"
+  not_sent     | "not sent"
+  unconfirmed  | "may or may not have been sent"
+}
 
-pub fn Treatment.quirk(self, to: Str) -> Quirk? {
-  match self {
-    :accept => none
-    :refuse_address => Quirk { at: "RCPT TO:<{to}", reaction: :answer("550 no") }
-    :drop_at_address => Quirk { at: "RCPT TO:<{to}", reaction: :reset }
-    :refuse_message => Quirk { at: ". {to}", reaction: :answer("554 spam") }
-    :drop_message => Quirk { at: ". {to}", reaction: :hang_up }
-    :ignore_message => Quirk { at: ". {to}", reaction: :stall }
+// What the relay does with one connection, and what README.md and NOTES.md say should follow.
+pub table Treatment | at: Str | reaction: Reaction | fate: Fate | stops_round: Bool
+    | deserves_retry: Bool {
+  accepts         | "QUIT"     | :answer("221 bye")     | :sent        | false | false
+  drops_goodbye   | "QUIT"     | :hang_up               | :sent        | false | false
+  is_busy         | "greeting" | :answer("421 busy")    | :not_sent    | true  | true
+  is_silent       | "greeting" | :stall                 | :not_sent    | true  | true
+  turns_away      | "greeting" | :answer("554 go away") | :not_sent    | true  | false
+  drops_hello     | "EHLO"     | :hang_up               | :not_sent    | true  | true
+  garbles_hello   | "EHLO"     | :answer("what?")       | :not_sent    | true  | false
+  drops_sender    | "MAIL"     | :reset                 | :not_sent    | false | true
+  drops_address   | "RCPT"     | :reset                 | :not_sent    | false | true
+  defers_address  | "RCPT"     | :answer("450 later")   | :not_sent    | false | true
+  refuses_address | "RCPT"     | :answer("550 no")      | :not_sent    | false | false
+  stalls_at_data  | "DATA"     | :stall                 | :not_sent    | false | true
+  defers_message  | "."        | :answer("451 later")   | :not_sent    | false | true
+  refuses_message | "."        | :answer("554 spam")    | :not_sent    | false | false
+  drops_message   | "."        | :hang_up               | :unconfirmed | false | false
+  ignores_message | "."        | :stall                 | :unconfirmed | false | false
+}
+
+pub fn Treatment.reads_the_message(self) -> Bool { @at is "." | "QUIT" }
+
+// With these, every producer gets a connection of their own.
+pub fn each_treatment_of_a_producer() -> Treatment {
+  each(Treatment.all.filter(treatment => not treatment.stops_round))
+}
+
+// The relay accepts the mail on any connection after these.
+pub fn relay_with(treatments: [Treatment]) -> ScriptedRelay {
+  var server = ScriptedRelay {}
+  for index, treatment in treatments {
+    quirk = Quirk { at: treatment.at, reaction: treatment.reaction, connection: index + 1 }
+    server.quirks.push(quirk)
   }
+
+  server
 }
 
 pub data Message { to: Text, text: Text, connection: Int }
@@ -92,7 +118,7 @@ fn ScriptedRelay.hear(edit self, event: PeerEvent, edit bytes: List<u8>) -> List
     text = test_peers.read_until(edit bytes, "\r\n.\r\n") else return []
     @is_in_message = false
     @received.push(Message { to: @recipient, text: text.utf8_lossy(), connection: @connections })
-    return @react(". {@recipient}", "250 queued")
+    return @react(".", "250 queued")
   }
 
   line = test_peers.read_until(edit bytes, "\r\n") else return []
