@@ -18,7 +18,12 @@ fn with_files(log: [u8], slots: [u8], scene: fn()) {
   scenarios.run(main, autostart: false, files: [("log", log), ("slots", slots)], scene)
 }
 
-fn with_example_day(scene: fn()) { with_files(samples.log_csv, samples.schedule_csv, scene) }
+// The schedule is the example's.
+fn with_log(log: [u8], scene: fn()) { with_files(log, samples.schedule_csv, scene) }
+
+fn with_example_day(scene: fn()) { with_log(samples.log_csv, scene) }
+
+const one_hour_slot = "slot,length,tolerance\nh,1:00:00,1\n"
 
 fn send_arguments() -> Text {
   "send log slots --relay {mail_relay_address("smtp")} --from desk@tv.example"
@@ -30,8 +35,12 @@ fn send_to_closed_port(more: Str = "") -> CommandResult {
   run_command("send log slots --relay 127.0.0.1:1 --security plain --from desk@tv.example {more}")
 }
 
-fn warning(line: Int, slot: Str) -> Text {
+fn slot_warning(line: Int, slot: Str) -> Text {
   "runtimes: slots:{line}: warning: no program is logged for slot \"{slot}\"\n"
+}
+
+fn quote_warning(file: Str, first: Int, last: Int) -> Text {
+  "runtimes: {file}:{first}: warning: a quote runs on to line {last}, and may hide a row\n"
 }
 
 test "check prints each producer's report" with scenarios {
@@ -44,11 +53,8 @@ test "check prints each producer's report" with scenarios {
 }
 
 test "mistakes are listed by file and line" with scenarios {
-  with_example_day(() => {
-    write_file(
-      "log",
-      samples.log_csv.replace("18:29:30;00", "18:29:00;01").replace("cy@", "cy\u{1b}"),
-    )
+  log = samples.log_csv.replace("18:29:30;00", "18:29:00;01").replace("cy@", "cy\u{1b}")
+  with_log(log, () => {
     expect run_command("check log slots") == CommandResult {
       exit_code: 1,
       stderr: """
@@ -65,8 +71,7 @@ test "mistakes are listed by file and line" with scenarios {
 }
 
 test "a log with no programs is a mistake" with scenarios {
-  with_example_day(() => {
-    write_file("log", "program,producer,slot,in,out\n")
+  with_log("program,producer,slot,in,out\n", () => {
     expect run_command("check log slots")
       == CommandResult { exit_code: 1, stderr: "runtimes: log: there are no programs\n" }
   })
@@ -88,14 +93,14 @@ test "a damaged file gives reports or mistakes, and never both" (
   var bytes = copy (if is_log { samples.log_csv } else { samples.schedule_csv }).bytes
   index = Int(position) % bytes.size
   if new_byte is some(byte) { bytes[index] = byte } else { bytes.truncate(index) }
-  with_example_day(() => {
-    write_file(if is_log { "log" } else { "slots" }, bytes)
+  log: [u8] = if is_log { bytes } else { samples.log_csv.bytes }
+  slots: [u8] = if is_log { samples.schedule_csv.bytes } else { bytes }
+  with_files(log, slots, () => {
     outcome = run_command("check log slots")
     if outcome.exit_code == 0 {
-      log: [u8] = if is_log { bytes } else { samples.log_csv.bytes }
       var warnings = ""
       for (line, slot) in [(2, "18:00"), (3, "18:30"), (4, "19:00"), (5, "23:30")] {
-        if not log.contains(",{slot},") { warnings.add(warning(line, slot)) }
+        if not log.contains(",{slot},") { warnings.add(slot_warning(line, slot)) }
       }
 
       expect outcome.stdout.starts_with("To ") and outcome.stderr == warnings
@@ -131,9 +136,8 @@ test "send mails each producer their own report" with scenarios {
 }
 
 test "one skipped label stops all of the mail" with scenarios {
-  with_example_day(() => {
+  with_log(samples.log_csv.replace("00:14:31;10", "00:14:00;00"), () => {
     since = checkpoint()
-    write_file("log", samples.log_csv.replace("00:14:31;10", "00:14:00;00"))
     expect send(each("", "--retries 3")) == CommandResult {
       exit_code: 1,
       stderr: "runtimes: log:5: out \"00:14:00;00\" names a frame that drop-frame timecode skips\n",
@@ -146,9 +150,9 @@ test "one skipped label stops all of the mail" with scenarios {
 test "swapped points are a mistake, and stop all of the mail" with scenarios {
   (line, in_point, out_point) =
     each((2, "18:00:00;00", "18:29:30;00"), (5, "23:30:00;00", "00:14:31;10"))
-  with_example_day(() => {
+  log = samples.log_csv.replace("{in_point},{out_point}", "{out_point},{in_point}")
+  with_log(log, () => {
     since = checkpoint()
-    write_file("log", samples.log_csv.replace("{in_point},{out_point}", "{out_point},{in_point}"))
     refusal = CommandResult {
       exit_code: 1,
       stderr: "runtimes: log:{line}: this runs more than 12 hours over its slot, so in and out may be swapped\n",
@@ -190,9 +194,7 @@ test "a program in parts is printed, counted and mailed as one" with scenarios {
 
 
     """
-  with_example_day(() => {
-    write_file("log", samples.log_in_parts_csv)
-    write_file("slots", samples.schedule_in_parts_csv)
+  with_files(samples.log_in_parts_csv, samples.schedule_in_parts_csv, () => {
     expect run_command("check log slots") == CommandResult { stdout: printed }
 
     since = checkpoint()
@@ -234,9 +236,8 @@ test "a mistake between parts stops all of the mail" with scenarios {
     Quiz Night,ann@tv.example,18:00,3 of 3,20:20:00;00,20:27:30;00
     The Long Read,cy@tv.example,19:00,,19:00:00;00,20:00:00;00
     """
-  with_example_day(() => {
+  with_log(log.replace(good, bad), () => {
     since = checkpoint()
-    write_file("log", log.replace(good, bad))
     refusal = CommandResult { exit_code: 1, stderr: "runtimes: log:{mistake}\n" }
     expect run_command("check log slots") == refusal
     expect send() == refusal
@@ -251,10 +252,8 @@ test "parts under a misspelled heading stop all of the mail" with scenarios {
     Quiz,ann@tv.example,h,10:00:00;00,10:30:00;00,1 of 2
     Quiz,ann@tv.example,h,10:35:00;02,11:05:00;02,2 of 2
     """
-  with_example_day(() => {
+  with_files(log, one_hour_slot, () => {
     since = checkpoint()
-    write_file("log", log)
-    write_file("slots", "slot,length,tolerance\nh,1:00:00,1\n")
     refusal = CommandResult {
       exit_code: 1,
       stderr: """
@@ -271,16 +270,13 @@ test "parts under a misspelled heading stop all of the mail" with scenarios {
 }
 
 test "a program may run exactly 12 hours over its slot, whatever the tolerance" with scenarios {
-  with_example_day(() => {
-    write_file(
-      "log",
-      """
-        program,producer,slot,in,out
-        Election Night,cy@tv.example,election,18:00:00;00,08:00:00;00
-        Open Feed,cy@tv.example,feed,00:00:00;00,12:30:00;00
-        """,
-    )
-    write_file("slots", "slot,length,tolerance\nelection,14:00:00,1\nfeed,0:29:59.955,2")
+  log = """
+    program,producer,slot,in,out
+    Election Night,cy@tv.example,election,18:00:00;00,08:00:00;00
+    Open Feed,cy@tv.example,feed,00:00:00;00,12:30:00;00
+    """
+  slots = "slot,length,tolerance\nelection,14:00:00,1\nfeed,0:29:59.955,2"
+  with_files(log, slots, () => {
     outcome = run_command("check log slots")
     expect outcome.exit_code == 0 and outcome.stderr == ""
     expect outcome.stdout.lines()[4..6] == [
@@ -297,17 +293,14 @@ test "a program may run exactly 12 hours over its slot, whatever the tolerance" 
 }
 
 test "ditto marks that would hide a program stop all of the mail" with scenarios {
-  with_example_day(() => {
+  log = """
+    program,producer,slot,in,out,note
+    Evening News,ann@tv.example,18:00,18:00:00;00,18:29:30;00,live
+    Late Review,ann@tv.example,23:30,23:30:00;00,00:14:31;10,"
+    Garden Hour,bob@tv.example,18:30,18:30:00;00,18:58:12;15,"
+    """
+  with_log(log, () => {
     since = checkpoint()
-    write_file(
-      "log",
-      """
-        program,producer,slot,in,out,note
-        Evening News,ann@tv.example,18:00,18:00:00;00,18:29:30;00,live
-        Late Review,ann@tv.example,23:30,23:30:00;00,00:14:31;10,"
-        Garden Hour,bob@tv.example,18:30,18:30:00;00,18:58:12;15,"
-        """,
-    )
     expect send() == CommandResult {
       exit_code: 1,
       stderr: "runtimes: log:3: a quote runs on to a later line, and seems to hide a row\n",
@@ -317,19 +310,13 @@ test "ditto marks that would hide a program stop all of the mail" with scenarios
   })
 }
 
-fn quote_warning(file: Str, first: Int, last: Int) -> Text {
-  "runtimes: {file}:{first}: warning: a quote runs on to line {last}, and may hide a row\n"
-}
-
 test "ditto marks that hide a row that's short of a cell are warned of" with scenarios {
   log = """
     program,producer,slot,in,out,source,note
     News,ann@tv.example,h,10:00:00;00,11:00:00;00,x,"
     Film,bob@tv.example,h,11:00:00;00,12:00:05;00,"
     """
-  with_example_day(() => {
-    write_file("log", log)
-    write_file("slots", "slot,length,tolerance\nh,1:00:00,1\n")
+  with_files(log, one_hour_slot, () => {
     checked = run_command("check log slots")
     expect checked.exit_code == 0 and checked.stderr == quote_warning("log", 2, 3)
     expect send() == CommandResult {
@@ -390,12 +377,10 @@ test "however quotes are typed, a row is only hidden with a mistake or a warning
 
   var warnings = slots.warnings + log.warnings
   for line in slots.visible {
-    if line != logged_slot { warnings.add(warning(line, "at{line}.")) }
+    if line != logged_slot { warnings.add(slot_warning(line, "at{line}.")) }
   }
 
-  with_example_day(() => {
-    write_file("log", log.text.replace("\n", line_end))
-    write_file("slots", slots.text.replace("\n", line_end))
+  with_files(log.text.replace("\n", line_end), slots.text.replace("\n", line_end), () => {
     checked = run_command("check log slots")
     if checked.exit_code == 0 {
       expect checked.stderr == warnings
@@ -417,8 +402,7 @@ const cut_log_warnings = """
   """
 
 test "a log that has lost its last rows is warned of, and still reported" with scenarios {
-  with_example_day(() => {
-    write_file("log", cut_log())
+  with_log(cut_log(), () => {
     checked = run_command("check log slots")
     expect checked.exit_code == 0 and checked.stderr == cut_log_warnings
 
@@ -440,8 +424,7 @@ test "a log that has lost its last rows is warned of, and still reported" with s
 }
 
 test "warnings come before the mail, and go by the whole log whatever --only says" with scenarios {
-  with_example_day(() => {
-    write_file("log", cut_log())
+  with_log(cut_log(), () => {
     set_peer("smtp", :down)
     expect send("--only bob@tv.example") == CommandResult {
       exit_code: 3,
@@ -478,15 +461,13 @@ test "every slot is either named by the log or warned of at its line, and never 
     if booking.has_blank_row_above { slots.add(",,,\n") }
     name = slot_names[booking.slot]
     line = slots.count("\n") + 1
-    if not logged.has(booking.slot) { warnings.add(warning(line, name)) }
+    if not logged.has(booking.slot) { warnings.add(slot_warning(line, name)) }
     if booking.has_wrapped_note { quote_warnings.add(quote_warning("slots", line, line + 1)) }
 
     slots.add("\"{name}\",1:00:00,1,{if booking.has_wrapped_note { "\"a\nb\"" } else { "" }}\n")
   }
 
-  with_example_day(() => {
-    write_file("log", log)
-    write_file("slots", slots)
+  with_files(log, slots, () => {
     for outcome in [run_command("check log slots"), send(), send("--only ann@tv.example")] {
       expect outcome.exit_code == 0 and outcome.stderr == quote_warnings + warnings
     }
@@ -500,8 +481,7 @@ test "a run that exits with 1 or 2 gives no warnings" with scenarios {
     (cut_log(), "--only cy@tv.example", 2, "--only cy@tv.example isn't a producer in the log"),
     (cut_log(), "--user desk", 2, "--user needs SMTP_PASSWORD to be set"),
   )
-  with_example_day(() => {
-    write_file("log", log)
+  with_log(log, () => {
     outcome = send(more)
     expect outcome.exit_code == exit_code and outcome.stderr == "runtimes: {message}\n"
   })
@@ -513,9 +493,7 @@ test "quotes are warned of before the mail, but not in a run that exits with 1 o
   slots = "slot,length,tolerance,\"Desk\nnote\"\nh,1:00:00,1,\"News\nthen sport\nthen weather\"\n"
   warnings =
     quote_warning("slots", 1, 2) + quote_warning("slots", 3, 5) + quote_warning("log", 1, 2)
-  with_example_day(() => {
-    write_file("log", log)
-    write_file("slots", slots)
+  with_files(log, slots, () => {
     set_peer("smtp", :down)
     expect send() == CommandResult {
       exit_code: 3,
@@ -732,15 +710,12 @@ test "a producer whose address is cased in two ways gets one whole report" with 
     "--only ANN@tv.example",
     "--only ann@tv.example --only Ann@TV.example",
   )
-  with_example_day(() => {
+  log = samples.log_csv
+    .replace("News,ann@tv", "News,Ann@TV")
+    .replace("bob@", "ann+garden@")
+    .replace("cy@", "a.nn@")
+  with_log(log, () => {
     since = checkpoint()
-    write_file(
-      "log",
-      samples.log_csv
-        .replace("News,ann@tv", "News,Ann@TV")
-        .replace("bob@", "ann+garden@")
-        .replace("cy@", "a.nn@"),
-    )
     others = """
       ann+garden@tv.example: sent, 1 of 1 program flagged
       a.nn@tv.example: sent, 0 of 1 program flagged
@@ -823,12 +798,11 @@ test "a relay that stays down is tried in each round, and each producer is named
         """,
     ),
   )
-  with_example_day(() => {
-    write_file("log", log_of_ann_and_bob())
+  with_log(log_of_ann_and_bob(), () => {
     set_peer("smtp", :down)
     process = start_command("{send_arguments()} {options}")
     expect process.wait_for_exit(11m) == 3 and process.stdout() == ""
-    expect process.stderr() == warning(4, "19:00") + announcements + """
+    expect process.stderr() == slot_warning(4, "19:00") + announcements + """
       runtimes: ann@tv.example: not sent: connection refused
       runtimes: bob@tv.example: not sent: the relay wasn't tried again
 
@@ -1089,8 +1063,7 @@ test "each of the log's bad rows is listed with its first mistake, and nobody is
      ,ann@tv.example,h,10:00:00;00,11:00:00;00
 
     """
-  slots = "slot,length,tolerance\nh,1:00:00,1\n"
-  with_files(log, slots, () => {
+  with_files(log, one_hour_slot, () => {
     expect send_to_closed_port() == CommandResult {
       exit_code: 1,
       stderr: """
@@ -1142,8 +1115,7 @@ test "ditto marks that begin in the header are a mistake too" with scenarios {
     B,bob@tv.example,h,11:00:00;00,12:00:00;00,x
 
     """
-  slots = "slot,length,tolerance\nh,1:00:00,1\n"
-  with_files(log, slots, () => {
+  with_files(log, one_hour_slot, () => {
     expect run_command("check log slots") == CommandResult {
       exit_code: 1,
       stderr: "runtimes: log:1: a quote runs on to a later line, and seems to hide a row\n",
@@ -1157,8 +1129,7 @@ test "a mistyped --only is found before the relay is tried" with scenarios {
     A,ann@tv.example,h,10:00:00;00,11:00:00;00
 
     """
-  slots = "slot,length,tolerance\nh,1:00:00,1\n"
-  with_files(log, slots, () => {
+  with_files(log, one_hour_slot, () => {
     expect send_to_closed_port("--only ann@tv.example --only rob@tv.example") == CommandResult {
       exit_code: 2,
       stderr: "runtimes: --only rob@tv.example isn't a producer in the log\n",
