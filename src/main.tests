@@ -1,11 +1,12 @@
-// These tests run the real main on a simulated machine.
+// Helpers that run the real main on a simulated machine, and the tests of sending. The tests of
+// other topics are in end_to_end/.
+import fake_net
+import system { FakeLog, FakeStdout }
+import unix
 import server/scenarios {
   CommandResult, checkpoint, mail_relay_address, run_command, set_certificate_problem, set_peer,
   start_command, wait, write_file,
 }
-import fake_net
-import system { FakeLog, FakeStdout }
-import unix
 import ./helpers { address_of }
 import ./samples
 import ./scripted_relay {
@@ -13,33 +14,33 @@ import ./scripted_relay {
 }
 
 // The machine has these two files, named "log" and "slots", and a mail relay named "smtp".
-fn with_files(log: [u8], slots: [u8], scene: fn()) {
+pub fn with_files(log: [u8], slots: [u8], scene: fn()) {
   _ = mail_relay_address("smtp")
   scenarios.run(main, autostart: false, files: [("log", log), ("slots", slots)], scene)
 }
 
 // The schedule is the example's.
-fn with_log(log: [u8], scene: fn()) { with_files(log, samples.schedule_csv, scene) }
+pub fn with_log(log: [u8], scene: fn()) { with_files(log, samples.schedule_csv, scene) }
 
 fn with_example_day(scene: fn()) { with_log(samples.log_csv, scene) }
 
-const one_hour_slot = "slot,length,tolerance\nh,1:00:00,1\n"
+pub const one_hour_slot = "slot,length,tolerance\nh,1:00:00,1\n"
 
 fn send_arguments() -> Text {
   "send log slots --relay {mail_relay_address("smtp")} --from desk@tv.example"
 }
 
-fn send(more: Str = "") -> CommandResult { run_command("{send_arguments()} {more}") }
+pub fn send(more: Str = "") -> CommandResult { run_command("{send_arguments()} {more}") }
 
 fn send_to_closed_port(more: Str = "") -> CommandResult {
   run_command("send log slots --relay 127.0.0.1:1 --security plain --from desk@tv.example {more}")
 }
 
-fn slot_warning(line: Int, slot: Str) -> Text {
+pub fn slot_warning(line: Int, slot: Str) -> Text {
   "runtimes: slots:{line}: warning: no program is logged for slot \"{slot}\"\n"
 }
 
-fn quote_warning(file: Str, first: Int, last: Int) -> Text {
+pub fn quote_warning(file: Str, first: Int, last: Int) -> Text {
   "runtimes: {file}:{first}: warning: a quote runs on to line {last}, and may hide a row\n"
 }
 
@@ -165,110 +166,6 @@ test "swapped points are a mistake, and stop all of the mail" with scenarios {
   })
 }
 
-test "a program in parts is printed, counted and mailed as one" with scenarios {
-  printed = """
-    To Ann@tv.example: 1 of 2 programs flagged.
-
-                                  Label        Label        Label                True elapsed         Slot  Difference  Tolerance
-    Program        Result  Slot   in           out          duration     Frames          time       length   (seconds)  (seconds)
-    Quiz Night     ok      20:00  20:00:00;00  20:27:30;00  00:21:59;28   39560   0:21:59.985  0:22:00.000      -0.015      2.000
-    - part 1 of 3                 20:00:00;00  20:07:30;00  00:07:30;00   13486   0:07:29.983
-    - part 2 of 3                 20:10:00;00  20:17:00;02  00:07:00;02   12588   0:07:00.020
-    - part 3 of 3                 20:20:00;00  20:27:30;00  00:07:30;00   13486   0:07:29.983
-    Trailer        UNDER   20:18  20:18:00;02  20:18:20;02  00:00:20;00     600   0:00:20.020  0:00:30.000      -9.980      1.000
-
-    Labels are drop-frame timecode, which skips some frame numbers and isn't clock time.
-    True elapsed time is the frame count times 1001/30000 seconds.
-    Times are rounded to the millisecond here, but OVER and UNDER go by the exact time.
-    A program in parts is the exact sum of its parts, without the breaks.
-
-    To bob@tv.example: 0 of 1 program flagged.
-
-                              Label        Label        Label                True elapsed         Slot  Difference  Tolerance
-    Program    Result  Slot   in           out          duration     Frames          time       length   (seconds)  (seconds)
-    Headlines  ok      20:08  20:08:00;02  20:09:00;02  00:00:59;28    1798   0:00:59.993  0:01:00.000      -0.007      0.500
-
-    Labels are drop-frame timecode, which skips some frame numbers and isn't clock time.
-    True elapsed time is the frame count times 1001/30000 seconds.
-    Times are rounded to the millisecond here, but OVER and UNDER go by the exact time.
-
-
-    """
-  with_files(samples.log_in_parts_csv, samples.schedule_in_parts_csv, () => {
-    expect run_command("check log slots") == CommandResult { stdout: printed }
-
-    since = checkpoint()
-    expect send() == CommandResult {
-      stdout: """
-        Ann@tv.example: sent, 1 of 2 programs flagged
-        bob@tv.example: sent, 0 of 1 program flagged
-
-        """,
-    }
-
-    mail = since.outgoing_calls("MAIL")[0]
-    expect mail.header("subject") == "Run-time report: 1 of 2 programs flagged"
-    expect mail.body.replace("\r\n", "\n").contains(printed.lines()[2..14].join("\n"))
-  })
-}
-
-test "a mistake between parts stops all of the mail" with scenarios {
-  (good, bad, mistake) = each(
-    (
-      "Night,ann@tv.example,18:00,3 of 3",
-      "Show,ann@tv.example,18:00,",
-      "2: part 3 of 3 is missing",
-    ),
-    ("3 of 3", "2 of 3", "4: this part repeats line 3"),
-    ("20:10:00;00", "20:07:29;29", "3: this part overlaps another, or is out of order"),
-    ("2 of 3", "2 of 4", "3: this part has a different total than line 2"),
-    (
-      "ann@tv.example,18:00,3",
-      "bob@tv.example,18:00,3",
-      "4: this part has a different producer than line 2",
-    ),
-    ("2 of 3", "2/3", `3: part "2/3" isn't a part, such as 2 of 3`),
-  )
-  log = """
-    program,producer,slot,part,in,out
-    Quiz Night,ann@tv.example,18:00,1 of 3,20:00:00;00,20:07:30;00
-    Quiz Night,ann@tv.example,18:00,2 of 3,20:10:00;00,20:17:00;02
-    Quiz Night,ann@tv.example,18:00,3 of 3,20:20:00;00,20:27:30;00
-    The Long Read,cy@tv.example,19:00,,19:00:00;00,20:00:00;00
-    """
-  with_log(log.replace(good, bad), () => {
-    since = checkpoint()
-    refusal = CommandResult { exit_code: 1, stderr: "runtimes: log:{mistake}\n" }
-    expect run_command("check log slots") == refusal
-    expect send() == refusal
-    expect send("--only cy@tv.example") == refusal
-    expect since.outgoing_calls("MAIL").is_empty()
-  })
-}
-
-test "parts under a misspelled heading stop all of the mail" with scenarios {
-  log = """
-    program,producer,slot,in,out,{each("parts", "Part No", "part\u{200b}", "Part\u{200b}")}
-    Quiz,ann@tv.example,h,10:00:00;00,10:30:00;00,1 of 2
-    Quiz,ann@tv.example,h,10:35:00;02,11:05:00;02,2 of 2
-    """
-  with_files(log, one_hour_slot, () => {
-    since = checkpoint()
-    refusal = CommandResult {
-      exit_code: 1,
-      stderr: """
-        runtimes: log:2: "1 of 2" looks like a part, but no column is headed "part"
-        runtimes: log:3: "2 of 2" looks like a part, but no column is headed "part"
-
-        """,
-    }
-
-    expect run_command("check log slots") == refusal
-    expect send() == refusal
-    expect since.outgoing_calls("MAIL").is_empty()
-  })
-}
-
 test "a program may run exactly 12 hours over its slot, whatever the tolerance" with scenarios {
   log = """
     program,producer,slot,in,out
@@ -289,224 +186,6 @@ test "a program may run exactly 12 hours over its slot, whatever the tolerance" 
       exit_code: 1,
       stderr: "runtimes: log:3: this runs more than 12 hours over its slot, so in and out may be swapped\n",
     }
-  })
-}
-
-test "ditto marks that would hide a program stop all of the mail" with scenarios {
-  log = """
-    program,producer,slot,in,out,note
-    Evening News,ann@tv.example,18:00,18:00:00;00,18:29:30;00,live
-    Late Review,ann@tv.example,23:30,23:30:00;00,00:14:31;10,"
-    Garden Hour,bob@tv.example,18:30,18:30:00;00,18:58:12;15,"
-    """
-  with_log(log, () => {
-    since = checkpoint()
-    expect send() == CommandResult {
-      exit_code: 1,
-      stderr: "runtimes: log:3: a quote runs on to a later line, and seems to hide a row\n",
-    }
-
-    expect since.outgoing_calls("MAIL").is_empty()
-  })
-}
-
-test "ditto marks that hide a row that's short of a cell are warned of" with scenarios {
-  log = """
-    program,producer,slot,in,out,source,note
-    News,ann@tv.example,h,10:00:00;00,11:00:00;00,x,"
-    Film,bob@tv.example,h,11:00:00;00,12:00:05;00,"
-    """
-  with_files(log, one_hour_slot, () => {
-    checked = run_command("check log slots")
-    expect checked.exit_code == 0 and checked.stderr == quote_warning("log", 2, 3)
-    expect send() == CommandResult {
-      stdout: "ann@tv.example: sent, 0 of 1 program flagged\n",
-      stderr: quote_warning("log", 2, 3),
-    }
-
-    write_file("log", log.replace("05;00,", "05;00,x,"))
-    expect run_command("check log slots") == CommandResult {
-      exit_code: 1,
-      stderr: "runtimes: log:2: a quote runs on to a later line, and seems to hide a row\n",
-    }
-  })
-}
-
-// What's typed in a row's two extra columns.
-table Notes       | cells: Str           | has_ditto: Bool {
-  plain           | "x,x"                | false
-  quoted          | "\"a\",\"b\"\"\""    | false
-  wrapped         | "x,\"a\nb\""         | false
-  both_wrapped    | "\"a\n\nb\",\"c\n\"" | false
-  ditto           | "x,\""               | true
-  ditto_first     | "\",x"               | true
-  ditto_and_short | "\""                 | true
-}
-
-// A file, and what a person would make of it. `visible` has the line of each row below the header
-// that starts outside any quote. Each row's first cell is named after its line.
-data TypedFile { text: Text = "", warnings: Text = "", visible: List<Int> = [] }
-
-fn type_file(name: Str, header: Str, cells: Str, rows: [Notes], blank_row: Str) -> TypedFile {
-  var file = TypedFile {}, first = 1
-  for index, notes in rows {
-    if file.text.count("\"") % 2 == 0 {
-      file.text.add(blank_row)
-      first = file.text.count("\n") + 1
-      if index > 0 { file.visible.push(first) }
-    }
-
-    start = if index == 0 { copy header } else { "at{file.text.count("\n") + 1}.,{cells}" }
-    file.text.add("{start},{notes.cells}\n")
-    last = file.text.count("\n")
-    if file.text.count("\"") % 2 == 0 and last > first {
-      file.warnings.add(quote_warning(name, first, last))
-    }
-  }
-
-  file
-}
-
-test "however quotes are typed, a row is only hidden with a mistake or a warning" with scenarios {
-  (line_end, blank_row) = each(("\n", ""), ("\r\n", ",\" \n\"\n"))
-  rows = [each(Notes.all), each(Notes.all), each(Notes.all), Notes.plain]
-  slots = type_file("slots", "slot,length,tolerance", "1:00:00,1", rows, blank_row)
-  logged_slot = slots.visible.first() else 0
-  cells = "ann@tv.example,at{logged_slot}.,10:00:00;00,11:00:00;00"
-  log = type_file("log", "program,producer,slot,in,out", cells, rows, blank_row)
-
-  var warnings = slots.warnings + log.warnings
-  for line in slots.visible {
-    if line != logged_slot { warnings.add(slot_warning(line, "at{line}.")) }
-  }
-
-  with_files(log.text.replace("\n", line_end), slots.text.replace("\n", line_end), () => {
-    checked = run_command("check log slots")
-    if checked.exit_code == 0 {
-      expect checked.stderr == warnings
-      expect log.visible.all(line => checked.stdout.contains("\nat{line}. "))
-    } else {
-      expect rows.any(notes => notes.has_ditto)
-      expect checked.exit_code == 1 and not checked.stderr.contains("warning")
-    }
-  })
-}
-
-// The example's log without its last two rows, which are for the slots 19:00 and 23:30.
-fn cut_log() -> Text { samples.log_csv.lines()[..3].join("\n") }
-
-const cut_log_warnings = """
-  runtimes: slots:4: warning: no program is logged for slot "19:00"
-  runtimes: slots:5: warning: no program is logged for slot "23:30"
-
-  """
-
-test "a log that has lost its last rows is warned of, and still reported" with scenarios {
-  with_log(cut_log(), () => {
-    checked = run_command("check log slots")
-    expect checked.exit_code == 0 and checked.stderr == cut_log_warnings
-
-    since = checkpoint()
-    expect send() == CommandResult {
-      stdout: """
-        ann@tv.example: sent, 0 of 1 program flagged
-        bob@tv.example: sent, 1 of 1 program flagged
-
-        """,
-      stderr: cut_log_warnings,
-    }
-
-    expect since.outgoing_calls("MAIL").size == 2
-
-    write_file("slots", samples.schedule_csv.lines()[..3].join("\n"))
-    expect run_command("check log slots") == CommandResult { stdout: checked.stdout }
-  })
-}
-
-test "warnings come before the mail, and go by the whole log whatever --only says" with scenarios {
-  with_log(cut_log(), () => {
-    set_peer("smtp", :down)
-    expect send("--only bob@tv.example") == CommandResult {
-      exit_code: 3,
-      stderr: cut_log_warnings + "runtimes: bob@tv.example: not sent: connection refused\n",
-    }
-  })
-}
-
-// With so few names, a log often names a slot twice, or misses one. They differ only a little.
-const slot_names: List<Text> = ["news", "News", "news 2", "18:30", "a, b"]
-type SlotNumber = Int where 0 <= it < 5
-data Booking { slot: SlotNumber, has_blank_row_above: Bool, has_wrapped_note: Bool }
-
-test "every slot is either named by the log or warned of at its line, and never both" (
-  bookings: List<Booking>,
-  first_logged: SlotNumber,
-  others_logged: List<SlotNumber>,
-) with scenarios {
-  logged = others_logged + [first_logged]
-  var log = "program,producer,slot,in,out\n"
-  for index, slot in logged {
-    producer = if index == 0 { "ann" } else { "bob" }
-    log.add("Show,{producer}@tv.example,\"{slot_names[slot]}\",10:00:00;00,11:00:00;00\n")
-  }
-
-  needed = logged.map(slot => Booking { slot, has_blank_row_above: false, has_wrapped_note: false })
-  var slots = "slot,length,tolerance,note\n"
-  var listed = Set<Int>()
-  var warnings = ""
-  var quote_warnings = ""
-  for booking in bookings + needed {
-    if listed.has(booking.slot) { continue }
-    listed.add(booking.slot)
-    if booking.has_blank_row_above { slots.add(",,,\n") }
-    name = slot_names[booking.slot]
-    line = slots.count("\n") + 1
-    if not logged.has(booking.slot) { warnings.add(slot_warning(line, name)) }
-    if booking.has_wrapped_note { quote_warnings.add(quote_warning("slots", line, line + 1)) }
-
-    slots.add("\"{name}\",1:00:00,1,{if booking.has_wrapped_note { "\"a\nb\"" } else { "" }}\n")
-  }
-
-  with_files(log, slots, () => {
-    for outcome in [run_command("check log slots"), send(), send("--only ann@tv.example")] {
-      expect outcome.exit_code == 0 and outcome.stderr == quote_warnings + warnings
-    }
-  })
-}
-
-test "a run that exits with 1 or 2 gives no warnings" with scenarios {
-  (log, more, exit_code, message) = each(
-    (cut_log().replace("bob@tv.example", ""), "", 1, "log:3: producer is empty"),
-    (copy samples.log_csv.lines()[0], "", 1, "log: there are no programs"),
-    (cut_log(), "--only cy@tv.example", 2, "--only cy@tv.example isn't a producer in the log"),
-    (cut_log(), "--user desk", 2, "--user needs SMTP_PASSWORD to be set"),
-  )
-  with_log(log, () => {
-    outcome = send(more)
-    expect outcome.exit_code == exit_code and outcome.stderr == "runtimes: {message}\n"
-  })
-}
-
-test "quotes are warned of before the mail, but not in a run that exits with 1 or 2"
-    with scenarios {
-  log = "program,producer,slot,in,out,\"Desk\nnote\"\nNews,ann@tv.example,h,10:00:00;00,11:00:00;00,live\n"
-  slots = "slot,length,tolerance,\"Desk\nnote\"\nh,1:00:00,1,\"News\nthen sport\nthen weather\"\n"
-  warnings =
-    quote_warning("slots", 1, 2) + quote_warning("slots", 3, 5) + quote_warning("log", 1, 2)
-  with_files(log, slots, () => {
-    set_peer("smtp", :down)
-    expect send() == CommandResult {
-      exit_code: 3,
-      stderr: warnings + "runtimes: ann@tv.example: not sent: connection refused\n",
-    }
-
-    expect send("--only cy@tv.example") == CommandResult {
-      exit_code: 2,
-      stderr: "runtimes: --only cy@tv.example isn't a producer in the log\n",
-    }
-
-    write_file("log", log.replace("News", ""))
-    expect send() == CommandResult { exit_code: 1, stderr: "runtimes: log:3: program is empty\n" }
   })
 }
 
@@ -887,12 +566,6 @@ test "check has neither --retries nor --wait" with scenarios {
   })
 }
 
-const about_labels = """
-  Labels are drop-frame timecode, which skips some frame numbers and isn't clock time.
-  True elapsed time is the frame count times 1001/30000 seconds.
-  Times are rounded to the millisecond here, but OVER and UNDER go by the exact time.
-  """
-
 test "files are read as a spreadsheet saves them, whatever the order and case of their headings"
     with scenarios {
   log = """
@@ -919,7 +592,7 @@ test "files are read as a spreadsheet saves them, whatever the order and case of
         Program         Result  Slot       in           out          duration     Frames          time       length   (seconds)  (seconds)
         The "Six" News  ok      Six, late  18:00:00;00  18:29:30;00  00:29:30;00   53046   0:29:29.968  0:29:30.000      -0.032      0.500
 
-        {about_labels}
+        {samples.about_labels}
 
         To bob@tv.example: 1 of 1 program flagged.
 
@@ -927,7 +600,7 @@ test "files are read as a spreadsheet saves them, whatever the order and case of
         Program    Result  Slot   in           out          duration     Frames          time       length   (seconds)  (seconds)
         Café Talk  OVER    seven  19:00:00;00  19:10:00;00  00:10:00;00   17982   0:09:59.999  0:09:59.999      +0.000      0.000
 
-        {about_labels}
+        {samples.about_labels}
 
 
         """,
@@ -967,83 +640,7 @@ test "a length on the edge of its tolerance fits, and one that misses by any amo
         One frame  OVER    flash  10:00:00;00  10:00:00;01  00:00:00;01       1   0:00:00.033  0:00:00.033      +0.000      0.000
         Nothing    UNDER   ten    10:00:00;00  10:00:00;00  00:00:00;00       0   0:00:00.000  0:00:10.010     -10.010      1.001
 
-        {about_labels}
-
-
-        """,
-    }
-  })
-}
-
-test "a wrapped title is reported on one line, and a wrapped blank row isn't warned of"
-    with scenarios {
-  log = """
-    program,producer,slot,in,out
-    "Late
-    Review",ann@tv.example,late,23:30:00;00,00:14:31;10
-    ,"
-    ",,,
-    News,ann@tv.example,six,18:00:00;00,18:29:30;00
-
-    """
-  slots = """
-    slot,length,tolerance,note
-    spare,0:05:00,1,
-    six,0:29:30,2,"live
-    from the studio"
-    late,0:45:00,10,
-
-    """
-  with_files(log, slots, () => {
-    expect run_command("check log slots") == CommandResult {
-      stdout: """
-        To ann@tv.example: 1 of 2 programs flagged.
-
-                                   Label        Label        Label                True elapsed         Slot  Difference  Tolerance
-        Program      Result  Slot  in           out          duration     Frames          time       length   (seconds)  (seconds)
-        Late\u{fffd}Review  UNDER   late  23:30:00;00  00:14:31;10  00:44:31;10   80060   0:44:31.335  0:45:00.000     -28.665     10.000
-        News         ok      six   18:00:00;00  18:29:30;00  00:29:30;00   53046   0:29:29.968  0:29:30.000      -0.032      2.000
-
-        {about_labels}
-
-
-        """,
-      stderr: """
-        runtimes: slots:3: warning: a quote runs on to line 4, and may hide a row
-        runtimes: log:2: warning: a quote runs on to line 3, and may hide a row
-        runtimes: slots:2: warning: no program is logged for slot "spare"
-
-        """,
-    }
-  })
-}
-
-test "a part may be empty, a break may be 12 hours, and a row with no part stays by itself"
-    with scenarios {
-  log = """
-    program,producer,slot,part,in,out
-    Feed,cy@tv.example,day,3 of 3,14:00:00;01,15:00:00;01
-    Feed,cy@tv.example,day,,16:00:00;00,18:00:00;00
-    Feed,cy@tv.example,day,1 of 3,01:00:00;00,02:00:00;00
-    Feed,cy@tv.example,day,2 of 3,02:00:00;00,02:00:00;00
-
-    """
-  slots = "slot,length,tolerance\nday,2:00:00,0.007\n"
-  with_files(log, slots, () => {
-    expect run_command("check log slots") == CommandResult {
-      stdout: """
-        To cy@tv.example: 2 of 2 programs flagged.
-
-                                     Label        Label        Label                True elapsed         Slot  Difference  Tolerance
-        Program        Result  Slot  in           out          duration     Frames          time       length   (seconds)  (seconds)
-        Feed           UNDER   day   01:00:00;00  15:00:00;01  02:00:00;00  215784   1:59:59.993  2:00:00.000      -0.007      0.007
-        - part 1 of 3                01:00:00;00  02:00:00;00  01:00:00;00  107892   0:59:59.996
-        - part 2 of 3                02:00:00;00  02:00:00;00  00:00:00;00       0   0:00:00.000
-        - part 3 of 3                14:00:00;01  15:00:00;01  01:00:00;00  107892   0:59:59.996
-        Feed           UNDER   day   16:00:00;00  18:00:00;00  02:00:00;00  215784   1:59:59.993  2:00:00.000      -0.007      0.007
-
-        {about_labels}
-        A program in parts is the exact sum of its parts, without the breaks.
+        {samples.about_labels}
 
 
         """,
@@ -1104,21 +701,6 @@ test "each of the schedule's bad rows is listed, down to a line of broken CSV" w
         runtimes: slots:6: a row has a different number of cells than the header
 
         """,
-    }
-  })
-}
-
-test "ditto marks that begin in the header are a mistake too" with scenarios {
-  log = """
-    program,producer,slot,in,out,"
-    A,ann@tv.example,h,10:00:00;00,11:00:00;00,"
-    B,bob@tv.example,h,11:00:00;00,12:00:00;00,x
-
-    """
-  with_files(log, one_hour_slot, () => {
-    expect run_command("check log slots") == CommandResult {
-      exit_code: 1,
-      stderr: "runtimes: log:1: a quote runs on to a later line, and seems to hide a row\n",
     }
   })
 }
