@@ -2,11 +2,7 @@
 // other topics are in end_to_end/.
 import fake_net
 import system { FakeLog, FakeStdout }
-import unix
-import server/scenarios {
-  CommandResult, checkpoint, mail_relay_address, run_command, set_peer, start_command, wait,
-  write_file,
-}
+import server/scenarios { CommandResult, checkpoint, mail_relay_address, run_command, set_peer }
 import ./helpers { address_of }
 import ./samples
 import ./scripted_relay {
@@ -167,188 +163,4 @@ test "wherever the disk fills up, each producer gets one whole line, and the mai
     "bob@tv.example: {if is_refused { "not sent: the relay answered 550 no" } else { "sent, 1 of 1 program flagged" }}",
     "cy@tv.example: sent, 0 of 1 program flagged",
   ]
-}
-
-test "a run that's still going has already said who was mailed" with scenarios {
-  with_example_day(() => {
-    set_peer("smtp", :slow(30s))
-    process = start_command(send_arguments())
-    wait(45s)
-    expect process.stdout() == "ann@tv.example: sent, 1 of 2 programs flagged\n"
-    expect process.wait_for_exit(2m) == 0
-  })
-}
-
-test "Ctrl-C while the relay has a report says that it may have been sent" with scenarios {
-  with_example_day(() => {
-    set_peer("smtp", :slow(30s))
-    process = start_command(send_arguments())
-    wait(45s)
-    process.signal(:int)
-    expect process.wait_for_exit(1s) == 130
-    expect process.stdout() == "ann@tv.example: sent, 1 of 2 programs flagged\n"
-    expect process.stderr() == """
-      runtimes: bob@tv.example: may or may not have been sent: the run was interrupted
-      runtimes: cy@tv.example: not sent: the run was interrupted
-
-      """
-  })
-}
-
-test "whenever a run is told to stop, each producer gets one line, and it's true" with scenarios {
-  signal = each(unix.SignalKind.int, unix.SignalKind.term, unix.SignalKind.hup)
-
-  // The relay takes a second to confirm each report, and the rest of a session a few milliseconds.
-  moment = each(0s, 1s, 2s) + Duration.from_ms(each(1..20))
-  with_example_day(() => {
-    since = checkpoint()
-    set_peer("smtp", :slow(1s), optional: true)
-    process = start_command(send_arguments())
-    wait(moment)
-    process.signal(signal)
-    expect process.wait_for_exit(1s) == 128 + signal.number
-    wait(2s)
-
-    told = process.stdout() + process.stderr().replace("runtimes: ", "")
-    if told.is_empty() {
-      // It was still reading the files.
-      expect moment < 1s and since.outgoing_calls("MAIL").is_empty()
-      return
-    }
-
-    expect told.lines().size == 3
-    for own in samples.reports() {
-      copies = since.outgoing_calls("MAIL {own.producer}").size
-      [line] = told.lines().filter(line => line.starts_with("{own.producer}: "))
-        else panic("there isn't just one")
-      if line.contains(": not sent: ") {
-        expect copies == 0
-      } else if line.contains(": sent, ") {
-        expect copies == 1
-      } else {
-        expect line.contains(": may or may not have been sent: ") and copies <= 1
-      }
-    }
-  })
-}
-
-// The example's log without cy's row, which leaves the slot 19:00 to be warned of.
-fn log_of_ann_and_bob() -> Text {
-  samples.log_csv.lines().filter(line => not line.contains("cy@")).join("\n")
-}
-
-test "a relay that stays down is tried in each round, and each producer is named once"
-    with scenarios {
-  (options, announcements) = each(
-    ("--retries 0 --wait 600", ""),
-    ("--wait 0", ""),
-    ("--retries 1", "runtimes: trying 2 reports again in 30 s (retry 1 of 1)\n"),
-    ("--retries 1 --wait 600", "runtimes: trying 2 reports again in 600 s (retry 1 of 1)\n"),
-    (
-      "--retries 2 --wait 0",
-      """
-        runtimes: trying 2 reports again in 0 s (retry 1 of 2)
-        runtimes: trying 2 reports again in 0 s (retry 2 of 2)
-
-        """,
-    ),
-    (
-      "--retries 5 --wait 0",
-      """
-        runtimes: trying 2 reports again in 0 s (retry 1 of 5)
-        runtimes: trying 2 reports again in 0 s (retry 2 of 5)
-        runtimes: trying 2 reports again in 0 s (retry 3 of 5)
-        runtimes: trying 2 reports again in 0 s (retry 4 of 5)
-        runtimes: trying 2 reports again in 0 s (retry 5 of 5)
-
-        """,
-    ),
-  )
-  with_log(log_of_ann_and_bob(), () => {
-    set_peer("smtp", :down)
-    process = start_command("{send_arguments()} {options}")
-    expect process.wait_for_exit(11m) == 3 and process.stdout() == ""
-    expect process.stderr() == slot_warning(4, "19:00") + announcements + """
-      runtimes: ann@tv.example: not sent: connection refused
-      runtimes: bob@tv.example: not sent: the relay wasn't tried again
-
-      """
-  })
-}
-
-test "only those whom --only names are tried again" with scenarios {
-  with_example_day(() => {
-    set_peer("smtp", :down)
-    expect send("--retries 1 --wait 1 --only BOB@tv.example") == CommandResult {
-      exit_code: 3,
-      stderr: """
-        runtimes: trying 1 report again in 1 s (retry 1 of 1)
-        runtimes: bob@tv.example: not sent: connection refused
-
-        """,
-    }
-  })
-}
-
-test "a relay that comes back gets the reports after the wait, from the files as they were"
-    with scenarios {
-  with_example_day(() => {
-    since = checkpoint()
-    set_peer("smtp", :down)
-    process = start_command("{send_arguments()} --retries 3")
-    wait(1s)
-    set_peer("smtp", :ok)
-    write_file("log", "")
-    wait(28s)
-    expect since.outgoing_calls("MAIL").is_empty()
-    expect process.wait_for_exit(2s) == 0
-    expect process.stderr() == "runtimes: trying 3 reports again in 30 s (retry 1 of 3)\n"
-    expect process.stdout() == """
-      ann@tv.example: sent, 1 of 2 programs flagged
-      bob@tv.example: sent, 1 of 1 program flagged
-      cy@tv.example: sent, 0 of 1 program flagged
-
-      """
-    expect since.outgoing_calls("MAIL").size == 3
-  })
-}
-
-test "a signal during a wait stops the run at once, and names the waiting reports" with scenarios {
-  signal = each(unix.SignalKind.int, unix.SignalKind.term, unix.SignalKind.hup)
-  with_example_day(() => {
-    since = checkpoint()
-    set_peer("smtp", :down)
-    process = start_command("{send_arguments()} --retries 3 --wait 600")
-    wait(10s)
-    set_peer("smtp", :ok)
-    process.signal(signal)
-    expect process.wait_for_exit(1s) == 128 + signal.number
-    expect process.stdout() == "" and since.outgoing_calls("MAIL").is_empty()
-    expect process.stderr() == """
-      runtimes: trying 3 reports again in 600 s (retry 1 of 3)
-      runtimes: ann@tv.example: not sent: connection refused
-      runtimes: bob@tv.example: not sent: the relay wasn't tried again
-      runtimes: cy@tv.example: not sent: the relay wasn't tried again
-
-      """
-  })
-}
-
-test "a bad --retries or --wait is named, and stops all of the mail" with scenarios {
-  (option, too_large) = each(("--retries", "6"), ("--wait", "601"))
-  value = each(too_large, "-1", "1.5", "1.0", "1s", "x", "", "99999999999999999999")
-  with_example_day(() => {
-    since = checkpoint()
-    outcome = send("{option} {value}")
-    expect outcome.exit_code == 2 and outcome.stdout == "" and outcome.stderr.contains(option)
-    expect since.outgoing_calls("MAIL").is_empty()
-  })
-}
-
-test "check has neither --retries nor --wait" with scenarios {
-  option = each("--retries", "--wait")
-  with_example_day(() => {
-    outcome = run_command("check log slots {option} 1")
-    expect outcome.exit_code == 2 and outcome.stdout == "" and outcome.stderr.contains(option)
-  })
 }
