@@ -217,6 +217,20 @@ test "an interrupted round names the waiting reports, and announces no retry" {
   ]
 }
 
+test "an interrupted report keeps its reason during the wait, but not once the next round has begun" {
+  (interrupted_after, anns_reason, bobs_reason) = each(
+    (20s, "the relay answered 450 later", "the relay answered 451 later"),
+    (40s, "the run was interrupted", "the relay wasn't tried again"),
+  )
+  var server = relay_with([:defers_address, :defers_message, :accepts, :is_silent])
+  expect server.serve(() => tasks.limit_waits(interrupted_after, () => send_with_retries(5))) == [
+    "cy@tv.example: sent, 0 of 1 program flagged",
+    "trying 2 reports again in 30 s (retry 1 of 5)",
+    "ann@tv.example: not sent: {anns_reason}",
+    "bob@tv.example: not sent: {bobs_reason}",
+  ]
+}
+
 test "whenever the rounds are interrupted, each producer gets one line and at most one copy" (
   treatments: List<Treatment>,
   retries: Retries,
