@@ -42,10 +42,10 @@ pub fn send_all(
 
   claim if patience.retries == 0 { wait_to_retry never called }
 
-  // To begin with, every report deserves a try.
-  var outcomes = List.filled(reports.size, Outcome.not_sent("it hasn't been tried", :passing))
-  for round in 0..patience.retries + 1 {
-    invariant every i in 0..reports.size { tries(reports[i].producer) <= round }
+  var outcomes = send_round(via, sender, reports, [], is_last: patience.retries == 0)
+  for retry in 1..patience.retries + 1 {
+    invariant outcomes.size == reports.size
+    invariant every i in 0..reports.size { tries(reports[i].producer) <= retry }
     invariant every i in 0..reports.size { (outcomes[i] is :sent) == was_accepted(reports[i]) }
     invariant every i in 0..reports.size {
       if is_passing(outcomes[i]) { has_only_met_passing_faults(reports[i].producer) }
@@ -53,77 +53,70 @@ pub fn send_all(
 
     invariant every i in 0..reports.size {
       lines_about(reports[i])
-        == if is_passing(outcomes[i]) and round <= patience.retries { 0 } else { 1 }
+        == if is_passing(outcomes[i]) and retry <= patience.retries { 0 } else { 1 }
     }
 
-    invariant if round == 0 {
-      every outcome in outcomes { is_passing(outcome) }
-    }
-
-    invariant round == 0
-      or Relay.deliver returned :unusable(_, _)
+    invariant Relay.deliver returned :unusable(_, _)
       or every own in reports { Relay.deliver(recipient: own.producer) called }
 
-    if round > 0 and not wait_to_retry(outcomes.count(deserves_another_try), round, patience) {
-      // Any reports that are still waiting won't get another try.
-      for index, own in reports {
-        invariant every i in 0..reports.size {
-          lines_about(reports[i]) == if i >= index and is_passing(outcomes[i]) { 0 } else { 1 }
-        }
-
-        if deserves_another_try(outcomes[index]) { notice.tell_outcome(own, outcomes[index]) }
-      }
-
+    waiting = outcomes.count(deserves_another_try)
+    if waiting == 0 { break }
+    if wait_to_retry(waiting, retry, patience) is :interrupted {
+      give_up_on_waiting(reports, outcomes)
       break
     }
 
-    send_round(via, sender, reports, edit outcomes, is_last: round == patience.retries)
+    outcomes = send_round(via, sender, reports, outcomes, is_last: retry == patience.retries)
   }
 
   outcomes
 }
 
-// Tries the reports that deserve it, and replaces their outcomes.
+// Tries the reports that are due, and returns every report's latest outcome. `earlier` has those of
+// the round before, so it's empty in the first.
 fn send_round(
   via: Relay,
   sender: Address,
   reports: [Report],
-  edit outcomes: [Outcome],
+  earlier: [Outcome],
   is_last: Bool,
-) {
-  proved require report.is_one_each(reports) and outcomes.size == reports.size
+) -> List<Outcome> {
+  proved require report.is_one_each(reports)
 
   claim before Relay.deliver(_, _, to, _) {
     tries(to) == 0
       and has_only_met_passing_faults(to)
-      and any i in 0..reports.size { reports[i].producer == to and is_passing((old outcomes)[i]) }
+      and any i in 0..reports.size { reports[i].producer == to and is_due(earlier, i) }
   }
 
-  claim every i in 0..reports.size {
-    if is_passing((old outcomes)[i]) {
-      had_turn(reports[i], outcomes[i], is_last)
+  claim result.size == reports.size and every i in 0..reports.size {
+    if is_due(earlier, i) {
+      had_turn(reports[i], result[i], is_last)
     } else {
-      outcomes[i] == (old outcomes)[i] and is_left_alone(reports[i])
+      result[i] == earlier[i] and is_left_alone(reports[i])
     }
   }
 
   claim Relay.deliver returned :unusable(_, _) or every i in 0..reports.size {
-    if is_passing((old outcomes)[i]) { Relay.deliver(recipient: reports[i].producer) called }
+    if is_due(earlier, i) { Relay.deliver(recipient: reports[i].producer) called }
   }
 
-  var stopped_by: Fault? = none
+  var outcomes = List<Outcome>(), stopped_by: Fault? = none
   for index, own in reports {
-    invariant every i in 0..reports.size {
-      if i < index and is_passing((old outcomes)[i]) {
+    invariant outcomes.size == index and every i in 0..reports.size {
+      if i < index and is_due(earlier, i) {
         had_turn(reports[i], outcomes[i], is_last)
       } else {
-        outcomes[i] == (old outcomes)[i] and is_left_alone(reports[i])
+        (i >= index or outcomes[i] == earlier[i]) and is_left_alone(reports[i])
       }
     }
 
     invariant (stopped_by is none) == not Relay.deliver returned :unusable(_, _)
 
-    if not deserves_another_try(outcomes[index]) { continue }
+    if earlier.get(index) is some(previous) and not deserves_another_try(previous) {
+      outcomes.push(previous)
+      continue
+    }
 
     // Trying an unusable relay again would mean waiting out its timeout for every producer.
     outcome: Outcome = match stopped_by {
@@ -133,15 +126,34 @@ fn send_round(
 
     if outcome is :unusable(_, fault) { stopped_by = fault }
     if is_last or not deserves_another_try(outcome) { notice.tell_outcome(own, outcome) }
-    outcomes[index] = outcome
+    outcomes.push(outcome)
   }
+
+  outcomes
 }
 
-// Returns false if no reports are waiting, or the run is interrupted.
-fn wait_to_retry(waiting: Int, retry: Int, patience: Patience) -> Bool {
-  if waiting == 0 or tasks.is_canceled() { return false }
+type WaitEnd = time_to_retry | interrupted
+
+fn wait_to_retry(waiting: Int, retry: Int, patience: Patience) -> WaitEnd {
+  if tasks.is_canceled() { return :interrupted }
   notice.announce_retry(waiting, patience.wait, retry, patience.retries)
-  tasks.sleep(patience.wait) is :woke
+  if tasks.sleep(patience.wait) is :woke { :time_to_retry } else { :interrupted }
+}
+
+// The reports that were waiting for another try won't get one, so their outcomes are now final.
+fn give_up_on_waiting(reports: [Report], outcomes: [Outcome]) {
+  proved require report.is_one_each(reports) and outcomes.size == reports.size
+  claim every i in 0..reports.size {
+    lines_about(reports[i]) == if is_passing(outcomes[i]) { 1 } else { 0 }
+  }
+
+  for index, own in reports {
+    invariant every i in 0..reports.size {
+      lines_about(reports[i]) == if i < index and is_passing(outcomes[i]) { 1 } else { 0 }
+    }
+
+    if deserves_another_try(outcomes[index]) { notice.tell_outcome(own, outcomes[index]) }
+  }
 }
 
 fn deserves_another_try(outcome: Outcome) -> Bool {
@@ -175,6 +187,11 @@ fn write_message(sender: Address, own: Report) -> Text {
 // The relay is known not to have taken the report, and the fault may pass.
 spec fn is_passing(outcome: Outcome) -> Bool {
   outcome is :not_sent(_, :passing) | :unusable(_, :passing)
+}
+
+// The report at `index` hasn't been through a round yet, or deserves another try.
+spec fn is_due(earlier: [Outcome], index: Int) -> Bool {
+  not (0 <= index < earlier.size) or is_passing(earlier[index])
 }
 
 // No try for this person, however their address is cased, was accepted, was left unconfirmed or met
