@@ -2,9 +2,9 @@
 import markup
 import unicode
 import ./address { Address }
-import ./airing { Part }
+import ./airing { Part, Span }
 import ./program { Program }
-import ./timecode { Label }
+import ./timecode { Frames, Label }
 import ./timing { Verdict, format_clock_time, format_seconds }
 
 pub data Report { producer: Address, programs: List<Program> }
@@ -87,50 +87,59 @@ fn Column.cell(self, program: Program) -> Text {
     :title => program.title
     :result => result_word(program.verdict())
     :slot => program.slot.name
-    :in_point => "{program.in_point()}"
-    :out_point => "{program.out_point()}"
-    :duration => "{Label.from_frames(program.frames())}"
-    :frames => "{program.frames()}"
-    :real => format_clock_time(timing.rounded_length(program.frames()))
+    :in_point | :out_point | :duration | :frames | :real =>
+      @measure(program.in_point(), program.out_point(), program.frames())
     :allotted => format_clock_time(program.slot.length)
     :difference => format_difference(timing.rounded_length(program.frames()), program.slot.length)
     :tolerance => format_seconds(program.slot.tolerance)
   }
 }
 
-fn Column.part_cell(self, program: Program, index: Int) -> Text {
-  proved require 0 <= index < program.parts.size
-
-  spec aired = program.parts[index]
+fn Column.part_cell(self, part: Part, span: Span) -> Text {
   claim if self is :real {
     timing.parse_clock_time(result) is some(ms)
-      and (ms * 30_000 - aired.frames() * 1001 * 1000).abs() <= 15_000
+      and (ms * 30_000 - span.frames() * 1001 * 1000).abs() <= 15_000
   }
 
-  claim if self is :in_point { Label.parse(result) == aired.in_point }
-  claim if self is :out_point { Label.parse(result) == aired.out_point }
+  claim if self is :in_point { Label.parse(result) == span.in_point }
+  claim if self is :out_point { Label.parse(result) == span.out_point }
 
-  span = program.parts[index]
+  if self is :title { return "- part {part}" }
+  @measure(span.in_point, span.out_point, span.frames())
+}
+
+// What this column shows of some air time, which is a whole program or one of its parts. The
+// columns that aren't about air time show nothing.
+fn Column.measure(self, in_point: Label, out_point: Label, frames: Frames) -> Text {
   match self {
-    :title => "- part {Part { number: index + 1, total: program.parts.size }}"
-    :in_point => "{span.in_point}"
-    :out_point => "{span.out_point}"
-    :duration => "{Label.from_frames(span.frames())}"
-    :frames => "{span.frames()}"
-    :real => format_clock_time(timing.rounded_length(span.frames()))
-    :result | :slot | :allotted | :difference | :tolerance => ""
+    :in_point => "{in_point}"
+    :out_point => "{out_point}"
+    :duration => "{Label.from_frames(frames)}"
+    :frames => "{frames}"
+    :real => format_clock_time(timing.rounded_length(frames))
+    :title | :result | :slot | :allotted | :difference | :tolerance => ""
   }
 }
+
+fn program_line(program: Program) -> List<Text> { Column.all.map(column => column.cell(program)) }
 
 fn has_part_lines(program: Program) -> Bool { program.parts.size > 1 }
 
 // The cells of each line below the program's own.
 fn part_lines(program: Program) -> List<List<Text>> {
+  // Each line shows its own part.
+  claim every i in 0..result.size {
+    every column: Column {
+      part = Part { number: i + 1, total: program.parts.size }
+      result[i][Int(column)] == column.part_cell(part, program.parts[i])
+    }
+  }
+
   if not has_part_lines(program) { return [] }
-  List.filled_by(
-    program.parts.size,
-    index => Column.all.map(column => column.part_cell(program, index)),
-  )
+  List.filled_by(program.parts.size, index => {
+    part = Part { number: index + 1, total: program.parts.size }
+    Column.all.map(column => column.part_cell(part, program.parts[index]))
+  })
 }
 
 table result_word(verdict: Verdict) -> Str {
@@ -165,7 +174,7 @@ pub fn Report.plain_text(self) -> Text {
     Column.all.map(column => copy column.heading),
   ]
   for program in @programs {
-    rows.push(Column.all.map(column => column.cell(program)))
+    rows.push(program_line(program))
     rows.append(part_lines(program))
   }
 
@@ -176,7 +185,12 @@ pub fn Report.plain_text(self) -> Text {
 // Most mail programs show plain text in a proportional font, which would jumble its columns.
 pub fn Report.html(self) -> Html {
   headings = Column.all.map(column => column.html_heading())
-  rows = @programs.map(html_lines)
+  var rows = List<Html>()
+  for program in @programs {
+    rows.push(html_row(program_line(program), program.is_flagged()))
+    for line in part_lines(program) { rows.push(html_row(line, is_flagged: false)) }
+  }
+
   """
     <!doctype html>
     <meta charset="utf-8">
@@ -197,17 +211,11 @@ fn Column.html_heading(self) -> Html {
 
 fn Column.html_cell(self, text: Str) -> Html { "<td align='{@align.name}'>{text}</td>" }
 
-fn html_lines(program: Program) -> Html {
-  cells = Column.all.map(column => column.html_cell(column.cell(program)))
-  parts = part_lines(program).map(html_part_line)
-  if program.is_flagged() {
-    "<tr style='background: #fde2e0; color: #7a1008'>{cells}</tr>\n{parts}"
+fn html_row(line: [Text], is_flagged: Bool) -> Html {
+  cells = Column.all.map(column => column.html_cell(line[Int(column)]))
+  if is_flagged {
+    "<tr style='background: #fde2e0; color: #7a1008'>{cells}</tr>\n"
   } else {
-    "<tr>{cells}</tr>\n{parts}"
+    "<tr>{cells}</tr>\n"
   }
-}
-
-fn html_part_line(texts: [Text]) -> Html {
-  cells = Column.all.map(column => column.html_cell(texts[Int(column)]))
-  "<tr>{cells}</tr>\n"
 }
