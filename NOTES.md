@@ -62,7 +62,8 @@ None.
 - A part under a misspelled heading is judged where a row's part is. If a row has several, the
   leftmost is named.
 - Mistakes between parts are listed, in line order, once no row has one of its own. A program shows
-  only the first that applies: another producer, another total, a repeat, a missing part, an overlap.
+  only the first that applies: another producer, another total, a repeat, a missing part, an
+  overlap.
 - Warnings come before any report is printed or mailed: those about the schedule's quotes, then the
   log's quotes, then slots, each in line order. They go by the whole log, whatever `--only` says. A
   run that exits with 1 or 2 gives none.

@@ -1,15 +1,40 @@
 # Program Run-Time Mailer
 
-`runtimes` works out each program's real clock length from its drop-frame in and out points, checks
-it against its slot, and mails each producer a report that keeps labels and true elapsed time in
-separate columns.
+`runtimes` is a command for a broadcaster's presentation desk. Each evening, it tells the producers
+whether their programs ran over or under their slots.
+
+The desk logs where each program starts and ends as drop-frame timecode labels, such as
+`18:29:30;00`. Those labels skip some frame numbers, so they aren't true clock time. `runtimes`
+counts the frames between them, works out each program's real length, and checks that against its
+slot. It then mails each producer a report, with the labels and the true elapsed time in separate
+columns.
 
 ## Running it
 
-    stet build                                             # writes tmp/main
-    tmp/main check example/log.csv example/schedule.csv    # prints the reports, and mails nothing
+The program reads two CSV files. The day's log has a row for each program, as in example/log.csv:
 
-The first report begins:
+    program,producer,slot,in,out
+    Evening News,ann@tv.example,18:00,18:00:00;00,18:29:30;00
+    Garden Hour,bob@tv.example,18:30,18:30:00;00,18:58:12;15
+    The Long Read,cy@tv.example,19:00,19:00:00;00,20:00:00;00
+    Late Review,ann@tv.example,23:30,23:30:00;00,00:14:31;10
+
+The schedule gives each slot's length, and the number of seconds by which a program may miss it, as
+in example/schedule.csv:
+
+    slot,length,tolerance
+    18:00,0:29:30,2
+    18:30,0:28:00,5
+    19:00,1:00:00,0.5
+    23:30,0:45:00,10
+
+From the top of this project, build the program and have it check those files. `check` prints the
+reports, and mails nothing.
+
+    stet build
+    tmp/main check example/log.csv example/schedule.csv
+
+It prints a report for each of the three producers. This is the first:
 
     To ann@tv.example: 1 of 2 programs flagged.
 
@@ -18,23 +43,35 @@ The first report begins:
     Evening News  ok      18:00  18:00:00;00  18:29:30;00  00:29:30;00   53046   0:29:29.968  0:29:30.000      -0.032      2.000
     Late Review   UNDER   23:30  23:30:00;00  00:14:31;10  00:44:31;10   80060   0:44:31.335  0:45:00.000     -28.665     10.000
 
-To mail them, name your relay and the desk's address. This is for an unencrypted one on this machine:
+    Labels are drop-frame timecode, which skips some frame numbers and isn't clock time.
+    True elapsed time is the frame count times 1001/30000 seconds.
+    Times are rounded to the millisecond here, but OVER and UNDER go by the exact time.
+
+`send` mails the same reports. It needs the address that they come from, and a mail relay. This
+command is for an unencrypted relay on port 2525 of your own machine:
 
     tmp/main send example/log.csv example/schedule.csv --from desk@tv.example \
       --relay localhost:2525 --security plain
 
+It prints a line for each producer, even if you stop it with Ctrl-C. If no relay is listening there,
+each line says "not sent". If the relay accepts the reports, they are:
+
+    ann@tv.example: sent, 1 of 2 programs flagged
+    bob@tv.example: sent, 1 of 1 program flagged
+    cy@tv.example: sent, 0 of 1 program flagged
+
+`send` has these options too:
+
 - `--security` is `starttls` (the default), `tls` (usual on port 465) or `plain`.
 - `--user NAME` signs in, with the password in the variable `SMTP_PASSWORD`.
-- `--only ADDRESS`, which can be repeated, mails just those producers, in any letter case.
-- `--retries N`, from 0 (the default) to 5, tries again up to N times after a passing fault.
+- `--only ADDRESS`, which can be repeated, mails just those producers, in any letter case. The
+  program doesn't remember earlier runs, so use this to send again to those who were missed.
+- `--retries N`, from 0 (the default) to 5, tries again up to N times after a fault that may pass.
 - `--wait SECONDS`, from 0 to 600, is the time before each retry. The default is 30.
 
-It prints a line for each producer, saying whether their report was sent, even if you stop it with
-Ctrl-C. It doesn't remember earlier runs, so use `--only` to send again to those who were missed.
-A "sent" line that can't be written, as on a full disk, goes to standard error instead, after
-`runtimes: `. A full disk doesn't stop the mail, and the exit code is then 101 in place of 0.
-
-If you move the program, keep the TLS helper that's built beside it in the same folder.
+A "sent" line goes to standard output, and the others go to standard error. So does a "sent" line
+that can't be written, as on a full disk. A full disk doesn't stop the mail, but the exit code is
+then 101 in place of 0.
 
 | Exit code | Meaning |
 |-|-|
@@ -44,27 +81,12 @@ If you move the program, keep the TLS helper that's built beside it in the same 
 | 3 | Some reports weren't sent, or the relay didn't confirm them. |
 | 101 | Standard output couldn't be written, or the program hit a bug. Reports may have been mailed. |
 
-## Trying again
-
-With `--retries`, sending goes in rounds. A report deserves another try if the relay answered with a
-4xx code, or the connection couldn't be made, broke or timed out. So do the reports that such a
-fault left untried. After a round, `send` says this on standard error, waits, and tries just those:
-
-    runtimes: trying 2 reports again in 30 s (retry 1 of 3)
-
-Other failures, such as a 5xx answer or a bad certificate, are final. So is a report that "may or
-may not have been sent", because the connection broke or timed out once the relay had all of it.
-Trying that again could mail its producer twice. One that's cut off before its end is written is
-"not sent". The relay's refusal decides whether it's tried again, if that can still be read.
-Otherwise it counts as a broken connection.
-
-A producer's one line comes as soon as their outcome is final, and gives their last round's reason.
-The exit code is 0 if every report was accepted in some round. Ctrl-C during a wait stops the run at
-once, and names the waiting reports as not sent.
+If you move the program, keep the TLS helper that's built beside it in the same folder.
 
 ## The files
 
-Both are CSV in UTF-8, with a header row. Columns may be in any order, and others are ignored.
+Both files are CSV in UTF-8, with a header row. These columns may be in any order, and any others
+are ignored.
 
 | File | Column | Holds |
 |-|-|-|
@@ -74,7 +96,7 @@ Both are CSV in UTF-8, with a header row. Columns may be in any order, and other
 | | `in`, `out` | labels, as `HH:MM:SS;FF`. The out point is the first frame after the program, and may be past midnight |
 | | `part` | `N of M`, such as `2 of 3`, or nothing. The column may be left out |
 | schedule | `slot` | a name |
-| | `length` | clock time, as `0:29:30` or `0:29:30.500` |
+| | `length` | clock time and not a label, as `0:29:30` or `0:29:30.500` |
 | | `tolerance` | seconds either way, as `2` or `0.5` |
 
 A row whose exact real length is more than 12 hours longer than its slot is a mistake, whatever the
@@ -97,13 +119,21 @@ Such a row is refused instead, even if it's good, when its cells hold as many co
 separate a row: one fewer than the file has columns. In a log of six columns, that's five commas in
 all of its cells together. Take out the line breaks, or some of the commas.
 
-NOTES.md has the smaller rules.
-
 ## Programs in parts
 
 A show with breaks is logged with a row for each part. Rows that have a part, and exactly the same
 title and slot, are one program, wherever they are in the log. A row with no part is a program by
-itself. The length that's checked is the exact sum of the parts, without the breaks.
+itself. The length that's checked is the exact sum of the parts, without the breaks. In
+example/log_in_parts.csv, Quiz Night has three parts:
+
+    program,producer,slot,part,in,out
+    Quiz Night,Ann@tv.example,20:00,2 of 3,20:10:00;00,20:17:00;02
+    Headlines,bob@tv.example,20:08,,20:08:00;02,20:09:00;02
+    Trailer,ann@tv.example,20:18,1 of 1,20:18:00;02,20:18:20;02
+    Quiz Night,ann@tv.example,20:00,3 of 3,20:20:00;00,20:27:30;00
+    Quiz Night,ann@tv.example,20:00,1 of 3,20:00:00;00,20:07:30;00
+
+This command checks that log:
 
     tmp/main check example/log_in_parts.csv example/schedule_in_parts.csv
 
@@ -119,7 +149,7 @@ The first report begins:
     - part 3 of 3                 20:20:00;00  20:27:30;00  00:07:30;00   13486   0:07:29.983
     Trailer        UNDER   20:18  20:18:00;02  20:18:20;02  00:00:20;00     600   0:00:20.020  0:00:30.000      -9.980      1.000
 
-These are the limits. A log that breaks one has a mistake, and nobody is mailed.
+Parts have to follow these rules. A log that breaks one has a mistake, and nobody is mailed.
 
 - A part is written exactly as `N of M`, with no leading zeros, and 1 ≤ N ≤ M ≤ 99.
 - A program's parts have one producer and one M, and each N from 1 to M is there once.
@@ -139,88 +169,88 @@ begins with `part`, in any case, such as `parts` or `Part No`:
 That's the only misspelling that's caught. Under any other heading, such as `episode` or `prat`, the
 cell is ignored, and each row is checked against the whole slot as a program by itself.
 
-## What's proved, and what's only tested
+## Trying again
 
-Proved for every input, of the files:
+With `--retries`, sending goes in rounds. A report deserves another try if the relay answered with a
+4xx code, or the connection couldn't be made, broke or timed out. So do the reports that such a
+fault left untried. After a round, `send` says this on standard error, waits, and tries just those:
 
-- If a log is accepted, each row that isn't blank was read once, in the same order, with that row's
-  title, producer, slot, points and part. Each row of an accepted schedule became one slot, and a
-  row gets the slot that it names. So a file with a refused row is refused as a whole. That a
-  good file is accepted, how a heading's case and spaces are ignored, and how mistakes are worded,
-  are only tested. So is refusing or warning of quotes that join several lines into one row.
-- A row whose cells are all good is refused exactly when it's more than 12 hours over its slot, and
-  nobody is mailed from a log that has one. That catches every swap of in and out where the row
-  and its slot are each at most 5:59:59.
-- Every row counts once, toward one program, which is at its topmost row's place and has that row's
-  title, producer and slot. Rows share a program exactly when they have a part, and the same title
-  and slot.
-- Once every row has been read, a log is refused exactly when a program has two producers, two
-  totals, or a part that's repeated, missing or out of order by the limits above. Nobody is mailed
-  from such a log, and no frame is in two parts of an accepted program. Which mistake is shown, and
-  its words, line and order, are only tested.
-- A cell is accepted as a label exactly when it's written as one, is in range and doesn't name a
-  skipped frame, and it's read as the digits say. Reading addresses, slot lengths and tolerances is
-  only tested, except that a time in the report's own format reads back the same.
-- That a part is written exactly as `N of M` is checked each time one is read. That every such part
-  is accepted is only tested, with all of them. So is catching one under a misspelled heading.
-- Before any report is printed or mailed, each slot in the schedule is either named by the log or
-  picked for a warning, and never both. A run that's stopped by its files or its options warns of
-  none.
+    runtimes: trying 2 reports again in 30 s (retry 1 of 3)
 
-Of the lengths and the reports:
+Other failures, such as a 5xx answer or a bad certificate, are final. So is a report that "may or
+may not have been sent", because the connection broke or timed out once the relay had all of it.
+Trying that again could mail its producer twice. One that's cut off before its end is written is
+"not sent". The relay's refusal decides whether it's tried again, if that can still be read.
+Otherwise it counts as a broken connection.
 
-- A frame count converts to a label and back to the same count. 00:00:00;00 is frame 0, and each
-  label counts one more than the one before it.
-- A row's frame count leads from its in point to its out point, even across midnight. A program's is
-  the sum of its rows', and is less than a day's.
-- A program is flagged, and its result says OVER or UNDER, exactly when frames × 1001/30000 seconds
-  is outside its slot's tolerance on that side.
-- Its cell for true elapsed time reads back as that length, to the nearest millisecond, and those
-  for its points read back as its first part's in and its last part's out. Each part's cells read
-  back as its own time and points. The other cells, the headings, the count of flagged programs,
-  which parts get a line and putting the cells into the text and HTML tables are only tested.
+A producer's one line comes as soon as their outcome is final, so the lines may be out of the log's
+order. It gives their last round's reason. The exit code is 0 if every report was accepted in some
+round. Ctrl-C during a wait stops the run at once, and names the waiting reports as not sent.
 
-Of the mail:
+## Known limits
 
+- A slot that's far too long is believed. If a spreadsheet saves 22 minutes as `22:00:00`, a program
+  that fits is reported as UNDER, with no warning.
+- A file that's cut off in its last cell can be accepted. A tolerance of `10` may be read as `1`, or
+  a report may go to half of an address.
+- A row with no part that's pasted twice counts twice.
+- A heading with a zero-width space before `part` is ignored, though it looks right. Each part is
+  then checked against the whole slot.
+- If you pipe the output to `tee`, Ctrl-C stops `tee` too, which loses the last lines about who was
+  mailed. Use `tee -i` to keep them.
+- A relay that stalls at the MAIL command costs a minute for each producer.
+
+NOTES.md has the rules that must always hold, and the smaller ones that this page leaves out.
+
+## What's proved
+
+`stet prove` shows that these hold for every input.
+
+- A label is accepted exactly when it's well formed, is in range and doesn't name a skipped frame.
+  Each label counts one frame more than the one before it, and a frame count converts to a label and
+  back to the same count.
+- In a log that's accepted, each row that isn't blank counts once, toward one program, and gets the
+  slot that it names.
+- A row is refused for its length exactly when it's more than 12 hours over its slot. A log whose
+  rows are good is refused if a program's parts don't fit together by the rules above.
+- A program's length is the sum of its rows' frames, times 1001/30000 seconds. It's flagged exactly
+  when that's outside its slot's tolerance. The cells for its result, its in and out points and its
+  true elapsed time are right, the last to the nearest millisecond.
+- Before any report is printed or mailed, each slot is either named by the log or picked for a
+  warning, and never both.
 - Nothing is mailed unless both files were accepted, and `check` never uses the network.
-- Each message is written from its recipient's report, which has all of their programs, in the log's
-  order, and nobody else's. It goes to the address in the first of them. Turning that report into a
-  message is only tested.
-- A run mails no producer twice, and none that `--only` leaves out, however their address is cased.
-- Every producer is tried at least once, unless the relay was found unusable or the run was
-  interrupted. That refusing one producer doesn't stop the rest is only tested, with every error
-  code.
-- A try only counts as not sent if the message was never ended, the connection was gone when its end
-  was to be written, or the relay answered it with an error. That a report that's cut off counts as
-  not sent is only tested. One that was all written, but never reached the relay, can still be
-  called "may or may not have been sent".
-- A report is only tried again if each earlier try counted as not sent, with a passing fault. Which
-  faults count as passing is only tested, with every error code. So it isn't proved that a 5xx
-  answer is final.
-- No report is tried more than N + 1 times, and without `--retries` there's no wait. That each
-  report that deserves another try gets one, and the length of the waits, are only tested.
-- Each producer who was meant to be mailed is picked for exactly one line, even if the sending is
-  interrupted. That a line on standard error gives their true outcome, "not sent" or "may or may not
-  have been sent", is only tested. So is moving a "sent" line there when it can't be written.
+- Each message is written from its recipient's report, which has all of their programs and nobody
+  else's. Nobody whom `--only` leaves out is mailed.
+- Every producer who's meant to be mailed is picked for exactly one line. They're all tried, unless
+  the relay is found unusable or the run is interrupted.
+- Nobody is mailed twice: a report is only tried again if the relay refused it or was never given
+  its end. With `--retries N`, it's tried at most N + 1 times.
 - `send` only names a producer on standard output once the relay has accepted their report, and only
-  exits with 0 if it accepted one for everyone who was meant to get one.
-- The password is only given after a TLS handshake has succeeded, and so is a message, unless the
-  operator chose `plain`. That a bad certificate is refused is only tested.
-
-The proofs cover which slots are picked for a warning, and which producers for a line. That these
-are then printed, in the right words and order, is only tested.
+  exits with 0 if it accepted them all.
+- The password is only given after a TLS handshake has succeeded. So is a message, unless you chose
+  `plain`.
 
 The proofs about mail stop at the SMTP client: they cover what it's given, and what's made of its
-answers. Carrying its bytes to and from the relay, and the time limits, are only tested, against a
-scripted server that refuses, dawdles, stalls, hangs up, cuts a message off and says 421 after any
-answer, and a real one with TLS and a password.
+answers.
 
-The command line, opening the files, stopping at a signal and the other exit codes are only tested
-too. So is the whole path from the files to the printed reports: over 50,000 random programs on the
-edges of their tolerances, some of them repeats, and with their addresses in any case, are compared
-with an independent model. So are the reports and the mistakes for over 10,000 programs in parts,
-shuffled, some of them damaged and some on the edges of the limits. It isn't proved that the program
-never panics.
+Two rules are checked as the program runs instead. A part has to be written exactly as `N of M`, and
+the program can only read the files, and connect to the relay, that its command line names.
 
-Checked at run time: it reads only the files, and connects only to the relay, that its command line
-names.
+## What's only tested
+
+`stet test --scripts` tries the rest. It uses a scripted relay that misbehaves at every step and a
+real one with TLS, and it compares the reports on over 60,000 random programs with independent
+models.
+
+- Tests cover reading the command line, headings, addresses, slot lengths and tolerances, and that a
+  good file is accepted. They also cover catching stray quotes and misspelled `part` headings.
+- They cover the words and the order of mistakes, warnings and the lines about mail, and that those
+  are printed, even on a full disk.
+- They cover the report's other cells, its count of flagged programs, and laying it out as text,
+  HTML and a message.
+- They cover which faults are tried again, that a 5xx answer is final, and that refusing one
+  producer doesn't stop the rest.
+- They cover the connection itself, the time limits and waits, refusing a bad certificate, stopping
+  at a signal, and the exit codes other than 0.
+
+It isn't proved that the program never panics.
